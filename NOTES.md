@@ -1,0 +1,23 @@
+# Notes
+
+## Open questions about the spec
+- **Are commands that "must stay together" the same as "linked" ones?** Taken as yes. A link joins
+  neighbors in one group, which then share a size and aren't split between columns if one column can
+  hold them. Commands that are apart, or in different groups, can't be linked.
+- **Whose captions are removed?** Taken as both: a button loses its label on going from medium to
+  small, and a group loses its caption when that is what keeps it wide.
+- **Does all restacking come before any label is removed?** Only among commands of equal importance.
+  Otherwise importance decides, so that Paste can stay large while Cut becomes an icon. Folding is
+  always last.
+- **How much is "real width"?** Taken as at least one unit of the whole bar's width.
+- **What if the narrowest bar is still too wide?** It's returned with the amount that it overflows
+  by, since no command may be dropped.
+
+## Rules that must always hold
+1. I can reach every command exactly once, on the bar or in a menu, in the order that it was given.
+2. Making the window narrower never makes a command larger, or takes it out of a menu.
+3. Every reduction makes the bar narrower.
+4. Linked commands are always the same size as each other.
+5. The bar fits my window if its reductions can make it fit, and takes no more of them than that needs.
+6. No button covers another or sticks out of its group, and no column has more than three rows.
+7. A button only appears in a size that its command has, at the width that was given for that size.
