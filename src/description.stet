@@ -1,0 +1,77 @@
+// What the caller says about a toolbar. The package draws and measures nothing, so every length is
+// the caller's, in any one unit, such as pixels or terminal cells.
+
+// A length fits in 32 bits, as a screen coordinate does, so that no sum of them overflows an Int.
+pub type Length = Int where 0 <= it <= 0x7fff_ffff
+pub type PositiveLength = Int where 1 <= it <= 0x7fff_ffff
+pub type RowCount = Int where 1 <= it <= 3
+
+// A large button is as tall as all the rows together. The others take one row, and a small one has
+// no label. A larger size has a higher rank, though it may well be narrower.
+pub table ButtonSize | rank: Int {
+  small              | 1
+  medium             | 2
+  large              | 3
+}
+
+pub const largest_first: [ButtonSize; 3] = [:large, :medium, :small]
+
+pub data Command {
+  id: Text,
+
+  // The button's width in each size that it can have. At least one is needed.
+  large: PositiveLength? = none,
+  medium: PositiveLength? = none,
+  small: PositiveLength? = none,
+
+  // A command with a higher importance shrinks later.
+  importance: Int = 0,
+
+  // Keeps this command with the one before it in its group, and the same size as that one.
+  linked_to_previous: Bool = false,
+}
+
+pub fn Command.width_at(self, size: ButtonSize) -> PositiveLength? {
+  match size {
+    :large => @large
+    :medium => @medium
+    :small => @small
+  }
+}
+
+pub data Group {
+  id: Text,
+  commands: List<Command>,
+
+  // The width of the button that opens the group's menu, once the group is folded.
+  menu_width: PositiveLength,
+
+  // The width of the caption under the buttons, if the group has one.
+  caption_width: Length? = none,
+}
+
+pub data Metrics {
+  rows: RowCount = 3,
+  row_height: PositiveLength = 24,
+  caption_height: Length = 18,
+  column_gap: Length = 2,
+  group_gap: Length = 1,
+
+  // The space inside a group's left edge, and again inside its right edge.
+  group_padding: Length = 4,
+}
+
+// Why a description was refused, with the ids of the group and the command that are at fault.
+pub data InvalidCommand { group: Text, command: Text, reason: Reason }
+
+pub table Reason  | explanation: Str {
+  no_size         | "has no size"
+  no_shared_size  | "has no size in common with the commands that it's linked to"
+  nothing_to_link | "is linked to the previous command, but is the first in its group"
+}
+
+InvalidCommand is Shown {
+  fn text(self) -> Text {
+    "command \"{@command}\" in group \"{@group}\" {@reason.explanation}"
+  }
+}

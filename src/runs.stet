@@ -1,0 +1,67 @@
+// Divides a group into runs. A run is a lone command, or neighbors that are linked. Sizes are only
+// ever chosen for whole runs, which is what keeps linked commands alike.
+import ./description { ButtonSize, Command, Group, InvalidCommand, Metrics, largest_first }
+
+// A size that every command in a run has, and the width that the run takes at that size.
+pub data Choice { size: ButtonSize, width: Int }
+
+pub data Run {
+  command_count: Int,
+
+  // That of its most important command.
+  importance: Int,
+
+  // From the largest size to the smallest.
+  choices: List<Choice>,
+}
+
+pub fn runs_of(group: Group, metrics: Metrics) -> List<Run> fails InvalidCommand {
+  commands = group.commands
+  if commands.first() is some(first) and first.linked_to_previous {
+    // The caller may mean a link to the group before, which would break when either one folds.
+    fail InvalidCommand { group: group.id, command: first.id, reason: :nothing_to_link }
+  }
+
+  if commands.first_where(command => not has_a_size(command)) is some(sizeless) {
+    fail InvalidCommand { group: group.id, command: sizeless.id, reason: :no_size }
+  }
+
+  var runs = List<Run>(), start = 0
+  for end in 1..=commands.size {
+    if end < commands.size and commands[end].linked_to_previous { continue }
+    run = run_of(commands[start..end], metrics)
+    if run.choices.is_empty() {
+      fail InvalidCommand { group: group.id, command: commands[start].id, reason: :no_shared_size }
+    }
+
+    runs.push(run)
+    start = end
+  }
+
+  runs
+}
+
+fn has_a_size(command: Command) -> Bool {
+  largest_first.any(size => command.width_at(size) is not none)
+}
+
+fn run_of(commands: [Command], metrics: Metrics) -> Run {
+  Run {
+    command_count: commands.size,
+    importance: commands.map(command => command.importance).max() else panic("a run isn't empty"),
+    choices: largest_first.filter_map(size => choice_at(size, commands, metrics)),
+  }
+}
+
+// A run fills as many columns as it needs. Returns none if one of its commands lacks the size.
+fn choice_at(size: ButtonSize, commands: [Command], metrics: Metrics) -> Choice? {
+  per_column = if size is :large { 1 } else { metrics.rows }
+  var width = -metrics.column_gap
+  for column in commands.chunks(per_column) {
+    var widest = 0
+    for command in column { widest = max(widest, try command.width_at(size)) }
+    width += metrics.column_gap + widest
+  }
+
+  Choice { size, width }
+}
