@@ -1,0 +1,44 @@
+// Makes valid groups from generated values. Their numbers are small, so that ties are common, and
+// any size of a command may be its widest.
+import ./description { ButtonSize, Command, Group }
+
+pub type SmallWidth = Int where 1 <= it <= 30
+pub type Importance = Int where -1 <= it <= 2
+
+pub data CommandSample {
+  large: SmallWidth,
+  medium: SmallWidth,
+  small: SmallWidth,
+  missing_sizes: (ButtonSize?, ButtonSize?),
+  importance: Importance,
+  wants_link: Bool,
+}
+
+pub data GroupSample {
+  commands: List<CommandSample>,
+  menu_width: SmallWidth,
+  caption_width: SmallWidth?,
+} where commands.size <= 12
+
+// A command is linked as its sample wants, unless that would leave its run with no size.
+pub fn group_of(sample: GroupSample, id: Str) -> Group {
+  var commands = List<Command>(), run_sizes = List<ButtonSize>()
+  for at, command in sample.commands {
+    missing = command.missing_sizes
+    sizes = ButtonSize.all.filter(size => missing.0 != size and missing.1 != size)
+    shared = run_sizes.filter(size => sizes.has(size))
+    linked_to_previous = command.wants_link and not shared.is_empty()
+    commands.push(Command {
+      id: "{id}.{at}",
+      large: if sizes.has(:large) { command.large } else { none },
+      medium: if sizes.has(:medium) { command.medium } else { none },
+      small: if sizes.has(:small) { command.small } else { none },
+      importance: command.importance,
+      linked_to_previous,
+    })
+
+    run_sizes = if linked_to_previous { shared } else { sizes }
+  }
+
+  Group { id, commands, menu_width: sample.menu_width, caption_width: sample.caption_width }
+}
