@@ -61,6 +61,10 @@ pub data Metrics {
   group_padding: Length = 4,
 }
 
+pub fn Metrics.rows_taken(self, size: ButtonSize) -> RowCount {
+  if size is :large { @rows } else { 1 }
+}
+
 // Why a description was refused, with the ids of the group and the command that are at fault.
 pub data InvalidCommand { group: Text, command: Text, reason: Reason }
 

@@ -55,7 +55,7 @@ fn run_of(commands: [Command], metrics: Metrics) -> Run {
 
 // A run fills as many columns as it needs. Returns none if one of its commands lacks the size.
 fn choice_at(size: ButtonSize, commands: [Command], metrics: Metrics) -> Choice? {
-  per_column = if size is :large { 1 } else { metrics.rows }
+  per_column = metrics.rows / metrics.rows_taken(size)
   var width = -metrics.column_gap
   for column in commands.chunks(per_column) {
     var widest = 0
