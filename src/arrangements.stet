@@ -1,0 +1,110 @@
+// Works out the useful arrangements of one group, from its widest to its narrowest.
+//
+// The runs are permitted to shrink, one size at a time and the least important first. A run
+// doesn't shrink until that saves width, which may have to wait until its neighbors may too.
+import ./columns { Columns, columns_of }
+import ./description { ButtonSize, Group, InvalidCommand, Metrics }
+import ./runs { Run, runs_of }
+import ./stacking { SizeRange, narrowest }
+
+pub data Open { columns: Columns, has_caption: Bool }
+pub type Form = open(Open) | folded
+
+// Says when a change is made, among those of all the groups. The lower turn comes first.
+pub data Turn { stage: Int, importance: Int = 0, removes_label: Bool = false }
+
+Turn is Ordered
+
+const opening_stage = 0
+const shrinking_stage = 1
+const caption_stage = 2
+const folding_stage = 3
+
+// The width includes the group's padding, and the turn is when the group takes this form.
+pub data Arrangement { form: Form, width: Int, turn: Turn }
+
+pub type Ladder { pub readonly group: Group, pub readonly arrangements: List<Arrangement> }
+
+pub fn Ladder.new(take group: Group, metrics: Metrics) -> Ladder fails InvalidCommand {
+  Ladder { arrangements: arrangements_of(group, metrics), group }
+}
+
+fn arrangements_of(group: Group, metrics: Metrics) -> List<Arrangement> {
+  runs = runs_of(group, metrics)
+  var ranges =
+    runs.map(run => SizeRange { largest: run.choices[0].size, smallest: run.choices[0].size })
+  var open = Open {
+    columns: columns_of(group.commands, narrowest(runs, ranges, metrics), metrics),
+    has_caption: group.caption_width is not none,
+  }
+
+  var found = List<Arrangement>()
+  add_if_narrower(edit found, :open(open), Turn { stage: opening_stage }, group, metrics)
+  for permit in permits_in_turn(runs) {
+    ranges[permit.run].smallest = permit.size
+    picks = narrowest(runs, ranges, metrics)
+    columns = columns_of(group.commands, picks, metrics)
+    if columns.width >= open.columns.width { continue }
+
+    // The caption goes first if it would leave this change with nothing to save.
+    if shown_caption_width(open, group) >= open.columns.width {
+      open.has_caption = false
+      add_if_narrower(edit found, :open(open), permit.turn, group, metrics)
+    }
+
+    for at, pick in picks { ranges[at].largest = pick.size }
+    open.columns = columns
+    add_if_narrower(edit found, :open(open), permit.turn, group, metrics)
+  }
+
+  // A group is as important as its most important command, so an empty one matters least.
+  importance = runs.map(run => run.importance).max() else Int.min_value()
+  open.has_caption = false
+  add_if_narrower(
+    edit found,
+    :open(open),
+    Turn { stage: caption_stage, importance },
+    group,
+    metrics,
+  )
+  add_if_narrower(edit found, :folded, Turn { stage: folding_stage, importance }, group, metrics)
+  found
+}
+
+fn add_if_narrower(
+  edit found: List<Arrangement>,
+  take form: Form,
+  turn: Turn,
+  group: Group,
+  metrics: Metrics,
+) {
+  width = 2 * metrics.group_padding + match form {
+    :open(open) => max(open.columns.width, shown_caption_width(open, group))
+    :folded => group.menu_width
+  }
+
+  if found.last() is some(last) and last.width <= width { return }
+  found.push(Arrangement { form, width, turn })
+}
+
+fn shown_caption_width(open: Open, group: Group) -> Int {
+  if open.has_caption and group.caption_width is some(width) { width } else { 0 }
+}
+
+// Permission for a run to take a smaller size.
+data Permit { run: Int, size: ButtonSize, turn: Turn }
+
+// Among equals, the run on the right goes first.
+fn permits_in_turn(runs: [Run]) -> List<Permit> {
+  var permits = List<Permit>()
+  for at, run in reverse runs {
+    for choice in run.choices[1..] {
+      removes_label = choice.size is :small
+      turn = Turn { stage: shrinking_stage, importance: run.importance, removes_label }
+      permits.push(Permit { run: at, size: choice.size, turn })
+    }
+  }
+
+  permits.sort_by(permit => permit.turn)
+  permits
+}
