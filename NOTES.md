@@ -10,8 +10,8 @@
   Otherwise importance decides, so that Paste can stay large while Cut becomes an icon. Folding is
   always last.
 - **How much is "real width"?** Taken as at least one unit of the whole bar's width.
-- **What if the narrowest bar is still too wide?** It's returned with the amount that it overflows
-  by, since no command may be dropped.
+- **What if the narrowest bar is still too wide?** It's returned with its true width, for the caller
+  to scroll or clip, since no command may be dropped.
 
 ## Rules that must always hold
 1. I can reach every command exactly once, on the bar or in a menu, in the order that it was given.

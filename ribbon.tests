@@ -1,0 +1,91 @@
+const clipboard = Group {
+  id: "clipboard",
+  caption_width: 60,
+  menu_width: 50,
+  commands: [
+    Command { id: "paste", large: 44 },
+    Command { id: "cut", medium: 56, small: 24 },
+    Command { id: "copy", medium: 64, small: 24, linked_to_previous: true },
+  ],
+}
+
+fn rect(x: Int, y: Int, width: Int, height: Int) -> Rect { Rect { x, y, width, height } }
+
+test "a wide bar shows every button at its largest" {
+  fitted = Bar.new([clipboard, clipboard]).layout(1000)
+  expect (fitted.width, fitted.height) == (237, 90)
+  expect fitted.groups[1] == PlacedGroup {
+    id: "clipboard",
+    bounds: rect(119, 0, 118, 90),
+    caption: rect(148, 72, 60, 18),
+    content: :buttons([
+      Button { id: "paste", size: :large, bounds: rect(123, 0, 44, 72) },
+      Button { id: "cut", size: :medium, bounds: rect(169, 0, 56, 24) },
+      Button { id: "copy", size: :medium, bounds: rect(169, 24, 64, 24) },
+    ]),
+  }
+}
+
+test "a folded group lists its commands in order" {
+  expect Bar.new([clipboard]).layout(60).groups == [
+    PlacedGroup {
+      id: "clipboard",
+      bounds: rect(0, 0, 58, 90),
+      caption: none,
+      content: :menu(Menu { button: rect(4, 0, 50, 90), commands: ["paste", "cut", "copy"] }),
+    },
+  ]
+}
+
+test "a bar that fits exactly isn't reduced" {
+  bar = Bar.new([clipboard])
+  expect [Int.max_value(), 118, 117, 78, 77].map(width => bar.layout(width).width)
+    == [118, 118, 78, 78, 58]
+}
+
+test "a bar that can't fit overflows in its narrowest form" {
+  bar = Bar.new([clipboard])
+  expect bar.min_width() == 58
+  expect bar.layout(each(57, 0, Int.min_value())) == bar.layout(58)
+}
+
+test "buttons are centered over a caption that's wider" {
+  group = Bar.new([Group { ..clipboard, caption_width: 210 }]).layout(1000).groups[0]
+  expect group.caption == rect(4, 72, 210, 18)
+  expect group.content is :buttons(buttons) and buttons[0].bounds.x == 54
+}
+
+test "a bar without captions keeps no room for them" {
+  expect Bar.new([Group { ..clipboard, caption_width: none }]).height == 72
+}
+
+test "a bar may be empty" {
+  expect Bar.new([]).layout(0) == Layout { groups: [], width: 0, height: 72 }
+}
+
+test "a fault in any group is refused" {
+  broken = Group { id: "font", menu_width: 50, commands: [Command { id: "bold" }] }
+  expect Bar.new([clipboard, broken]) fails InvalidCommand { group: "font", command: "bold", .. }
+}
+
+test "the largest lengths don't overflow" {
+  most = 0x7fff_ffff
+  command = Command { id: "huge", large: most, medium: most, importance: Int.max_value() }
+  group = Group {
+    id: "huge",
+    commands: List.filled(4, command),
+    menu_width: most,
+    caption_width: most,
+  }
+
+  metrics = Metrics {
+    row_height: most,
+    caption_height: most,
+    column_gap: most,
+    group_gap: most,
+    group_padding: most,
+  }
+
+  bar = Bar.new([group, group], metrics)
+  expect (bar.full_width, bar.height, bar.layout(0).width) == (19 * most, 4 * most, 7 * most)
+}
