@@ -9,8 +9,25 @@ pub data Slot { size: ButtonSize, x: Int, row: Int, width: PositiveLength }
 pub data Columns { slots: List<Slot>, width: Int }
 
 pub fn columns_of(commands: [Command], picks: [Pick], metrics: Metrics) -> Columns {
+  claim result.suits(commands) and result.is_tidy(metrics)
+  claim every at, slot in result.slots {
+    picks.get(run_at(commands, at)) is some(pick) and slot.size == pick.size
+  }
+
   var slots = List<Slot>(), runs_begun = 0, x = 0, row = 0, width = 0
-  for command in commands {
+  for done, command in commands {
+    invariant slots.size == done and runs_begun == run_at(commands, done - 1) + 1
+    invariant 0 <= x <= width and row >= 0
+    invariant if done > 0 {
+      runs_begun > 0
+        and runs_begun <= picks.size
+        and slots[done - 1].size == picks[runs_begun - 1].size
+    }
+
+    invariant every slot in slots {
+      slot.is_within(width, metrics) and slot.precedes(x, row, metrics)
+    }
+
     if not command.linked_to_previous { runs_begun += 1 }
     pick = picks[runs_begun - 1]
     rows = metrics.rows_taken(pick.size)
@@ -27,4 +44,42 @@ pub fn columns_of(commands: [Command], picks: [Pick], metrics: Metrics) -> Colum
   }
 
   Columns { slots, width }
+}
+
+// The position of the run that has the command at this position.
+pub spec fn run_at(commands: [Command], at: Int) -> Int {
+  if 0 <= at < commands.size {
+    commands[..at + 1].count(command => not command.linked_to_previous) - 1
+  } else {
+    -1
+  }
+}
+
+// Each command has a slot in one of its own sizes, and linked commands have the same size.
+pub spec fn Columns.suits(self, commands: [Command]) -> Bool {
+  @slots.size == commands.size
+    and (every at, slot in @slots { commands[at].width_at(slot.size) == slot.width })
+    and every at in 1..commands.size {
+      if commands[at].linked_to_previous { @slots[at].size == @slots[at - 1].size }
+    }
+}
+
+// The slots are within the columns' width and rows, and in reading order with no overlap.
+pub spec fn Columns.is_tidy(self, metrics: Metrics) -> Bool {
+  @width >= 0
+    and (every slot in @slots { slot.is_within(@width, metrics) })
+    and every at, slot in @slots {
+      every earlier in 0..at { @slots[earlier].precedes(slot.x, slot.row, metrics) }
+    }
+}
+
+spec fn Slot.is_within(self, width: Int, metrics: Metrics) -> Bool {
+  @x >= 0
+    and @x + @width <= width
+    and @row >= 0
+    and @row + metrics.rows_taken(@size) <= metrics.rows
+}
+
+spec fn Slot.precedes(self, x: Int, row: Int, metrics: Metrics) -> Bool {
+  @x + @width <= x or (@x == x and @row + metrics.rows_taken(@size) <= row)
 }

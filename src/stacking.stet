@@ -9,6 +9,10 @@ import ./runs { Choice, Run }
 // The sizes that a run may take for now.
 pub data SizeRange { largest: ButtonSize, smallest: ButtonSize }
 
+pub fn SizeRange.has(self, size: ButtonSize) -> Bool {
+  @smallest.rank <= size.rank <= @largest.rank
+}
+
 pub data Pick { size: ButtonSize, starts_column: Bool }
 
 // Lower is better. Of two stackings that are equally wide, the better one has larger buttons, or
@@ -23,6 +27,9 @@ data Plan { end: Int, column_width: Int, cost: Cost }
 
 // Returns a pick for each run. Each range has to include one of its run's choices.
 pub fn narrowest(runs: [Run], ranges: [SizeRange], metrics: Metrics) -> List<Pick> {
+  claim result.size == runs.size
+  claim every at, pick in result { at < ranges.size and ranges[at].has(pick.size) }
+
   plans = best_plans(runs, ranges, metrics)
   var picks = List<Pick>(), start = 0
   for at, run in runs {
@@ -90,6 +97,8 @@ fn least_width(run: Run, range: SizeRange, is_alone: Bool) -> Int? {
 }
 
 fn largest_within(width: Int, run: Run, range: SizeRange, is_alone: Bool) -> ButtonSize {
+  claim range.has(result)
+
   for choice in run.choices {
     if is_allowed(choice, range, is_alone) and choice.width <= width { return choice.size }
   }
@@ -98,6 +107,5 @@ fn largest_within(width: Int, run: Run, range: SizeRange, is_alone: Bool) -> But
 }
 
 fn is_allowed(choice: Choice, range: SizeRange, is_alone: Bool) -> Bool {
-  range.smallest.rank <= choice.size.rank <= range.largest.rank
-    and (is_alone or choice.size is not :large)
+  range.has(choice.size) and (is_alone or choice.size is not :large)
 }
