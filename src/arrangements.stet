@@ -2,7 +2,7 @@
 //
 // The runs are permitted to shrink, one size at a time and the least important first. A run
 // doesn't shrink until that saves width, which may have to wait until its neighbors may too.
-import ./columns { Columns, columns_of }
+import ./columns { Columns, columns_of, run_at }
 import ./description { ButtonSize, Group, InvalidCommand, Metrics }
 import ./runs { Run, runs_of }
 import ./stacking { SizeRange, narrowest }
@@ -26,21 +26,33 @@ pub data Arrangement { form: Form, width: Int, turn: Turn }
 pub type Ladder { pub readonly group: Group, pub readonly arrangements: List<Arrangement> }
 
 pub fn Ladder.new(take group: Group, metrics: Metrics) -> Ladder fails InvalidCommand {
+  claim if succeeds { result.group == old group and result.is_sound(metrics) }
+
   Ladder { arrangements: arrangements_of(group, metrics), group }
 }
 
 fn arrangements_of(group: Group, metrics: Metrics) -> List<Arrangement> {
+  claim if succeeds { result.size > 0 and is_ladder(result, group, metrics) }
+
   runs = runs_of(group, metrics)
   var ranges =
     runs.map(run => SizeRange { largest: run.choices[0].size, smallest: run.choices[0].size })
+  largest = narrowest(runs, ranges, metrics)
   var open = Open {
-    columns: columns_of(group.commands, narrowest(runs, ranges, metrics), metrics),
+    columns: columns_of(group.commands, largest, metrics),
     has_caption: group.caption_width is not none,
   }
 
   var found = List<Arrangement>()
   add_if_narrower(edit found, :open(open), Turn { stage: opening_stage }, group, metrics)
   for permit in permits_in_turn(runs) {
+    invariant found.size > 0 and is_ladder(found, group, metrics)
+    invariant may_follow(found, :open(open), group, metrics)
+    invariant ranges.size == runs.size
+    invariant every at, slot in open.columns.slots {
+      ranges.get(run_at(group.commands, at)) is some(range) and range.largest.rank <= slot.size.rank
+    }
+
     ranges[permit.run].smallest = permit.size
     picks = narrowest(runs, ranges, metrics)
     columns = columns_of(group.commands, picks, metrics)
@@ -52,7 +64,13 @@ fn arrangements_of(group: Group, metrics: Metrics) -> List<Arrangement> {
       add_if_narrower(edit found, :open(open), permit.turn, group, metrics)
     }
 
-    for at, pick in picks { ranges[at].largest = pick.size }
+    for at, pick in picks {
+      invariant ranges.size == runs.size
+      invariant every done in 0..at { ranges[done].largest == picks[done].size }
+
+      ranges[at].largest = pick.size
+    }
+
     open.columns = columns
     add_if_narrower(edit found, :open(open), permit.turn, group, metrics)
   }
@@ -78,6 +96,10 @@ fn add_if_narrower(
   group: Group,
   metrics: Metrics,
 ) {
+  proved require is_ladder(found, group, metrics) and may_follow(found, form, group, metrics)
+  claim found.size > 0 and is_ladder(found, group, metrics)
+  claim may_follow(found, old form, group, metrics)
+
   width = 2 * metrics.group_padding + match form {
     :open(open) => max(open.columns.width, shown_caption_width(open, group))
     :folded => group.menu_width
@@ -107,4 +129,45 @@ fn permits_in_turn(runs: [Run]) -> List<Permit> {
 
   permits.sort_by(permit => permit.turn)
   permits
+}
+
+pub spec fn Ladder.is_sound(self, metrics: Metrics) -> Bool {
+  @arrangements.size > 0 and is_ladder(@arrangements, @group, metrics)
+}
+
+// Each arrangement is narrower than those before it, and has no command that's larger.
+spec fn is_ladder(arrangements: [Arrangement], group: Group, metrics: Metrics) -> Bool {
+  (every arrangement in arrangements { arrangement.is_sound(group, metrics) })
+    and every at, later in arrangements {
+      every earlier in 0..at {
+        later.width < arrangements[earlier].width
+          and later.form.is_no_larger_than(arrangements[earlier].form)
+      }
+    }
+}
+
+spec fn may_follow(found: [Arrangement], form: Form, group: Group, metrics: Metrics) -> Bool {
+  form.is_sound(group, metrics) and every earlier in found { form.is_no_larger_than(earlier.form) }
+}
+
+// Everything that the arrangement shows fits between its paddings.
+pub spec fn Arrangement.is_sound(self, group: Group, metrics: Metrics) -> Bool {
+  room = @width - 2 * metrics.group_padding
+  @form.is_sound(group, metrics) and match @form {
+    :open(open) => open.columns.width <= room and shown_caption_width(open, group) <= room
+    :folded => group.menu_width <= room
+  }
+}
+
+spec fn Form.is_sound(self, group: Group, metrics: Metrics) -> Bool {
+  :open(open) = self else return true
+  open.columns.suits(group.commands) and open.columns.is_tidy(metrics)
+}
+
+pub spec fn Form.is_no_larger_than(self, other: Form) -> Bool {
+  :open(narrow) = self else return true
+  :open(wide) = other else return false
+  narrow.columns.slots.size == wide.columns.slots.size and every at, slot in narrow.columns.slots {
+    slot.size.rank <= wide.columns.slots[at].size.rank
+  }
 }
