@@ -8,7 +8,7 @@ pub module
 import ./src/arrangements { Ladder }
 import ./src/description
 import ./src/layout { place }
-import ./src/reductions { full_width_of, reductions_of }
+import ./src/reductions { always_narrows, full_width_of, groups_width, reductions_of }
 
 pub type Length = description.Length
 pub type PositiveLength = description.PositiveLength
@@ -43,6 +43,12 @@ pub type Bar {
   // In the order that they're made as the bar narrows.
   pub readonly reductions: List<Reduction>,
 }
+  claim every ladder in @ladders { ladder.is_sound(@metrics) }
+  claim always_narrows(@full_width, @reductions)
+  claim @full_width == width_with_gaps(@ladders, [], @metrics)
+  claim every at, reduction in @reductions {
+    reduction.width == width_with_gaps(@ladders, @reductions[..at + 1], @metrics)
+  }
 
 // Works out every reduction. This takes time and memory that grow with the square of a group's
 // size.
@@ -74,4 +80,8 @@ pub fn Bar.layout(self, available_width: Int) -> Layout {
   }
 
   Layout { groups, width, height: @height }
+}
+
+spec fn width_with_gaps(ladders: [Ladder], made: [Reduction], metrics: Metrics) -> Int {
+  groups_width(ladders, ladders.size, made) + max(ladders.size - 1, 0) * metrics.group_gap
 }

@@ -135,6 +135,14 @@ pub spec fn Ladder.is_sound(self, metrics: Metrics) -> Bool {
   @arrangements.size > 0 and is_ladder(@arrangements, @group, metrics)
 }
 
+pub spec fn Ladder.width_at(self, rung: Int) -> Int {
+  if 0 <= rung < @arrangements.size { @arrangements[rung].width } else { 0 }
+}
+
+pub spec fn Ladder.narrows(self) -> Bool {
+  every rung in 1..@arrangements.size { @arrangements[rung].width < @arrangements[rung - 1].width }
+}
+
 // Each arrangement is narrower than those before it, and has no command that's larger.
 spec fn is_ladder(arrangements: [Arrangement], group: Group, metrics: Metrics) -> Bool {
   (every arrangement in arrangements { arrangement.is_sound(group, metrics) })

@@ -9,17 +9,43 @@ pub type Change = shrink | remove_caption | fold
 pub data Reduction { group: Int, change: Change, width: Int }
 
 pub fn full_width_of(ladders: [Ladder], metrics: Metrics) -> Int {
+  claim result
+    == groups_width(ladders, ladders.size, []) + max(ladders.size - 1, 0) * metrics.group_gap
+
+  proof unreduced(ladders, ladders.size)
   ladders.sum(ladder => ladder.arrangements[0].width) + max(ladders.size - 1, 0) * metrics.group_gap
 }
 
 pub fn reductions_of(ladders: [Ladder], full_width: Int) -> List<Reduction> {
+  proved require every ladder in ladders { ladder.narrows() }
+  claim always_narrows(full_width, result)
+  claim every at, reduction in result {
+    full_width - reduction.width
+      == groups_width(ladders, ladders.size, [])
+        - groups_width(ladders, ladders.size, result[..at + 1])
+  }
+
   var reductions = List<Reduction>(), rungs = List.filled(ladders.size, 0), width = full_width
   for group in groups_in_turn(ladders) {
+    invariant rungs.size == ladders.size
+    invariant every at, rung in rungs { rung == rung_after(reductions, at) }
+    invariant width == (reductions.last()?.width else full_width)
+    invariant always_narrows(full_width, reductions)
+    invariant full_width - width
+      == groups_width(ladders, ladders.size, []) - groups_width(ladders, ladders.size, reductions)
+    invariant every at, reduction in reductions {
+      full_width - reduction.width
+        == groups_width(ladders, ladders.size, [])
+          - groups_width(ladders, ladders.size, reductions[..at + 1])
+    }
+
+    spec made = reductions
     before = ladders[group].arrangements[rungs[group]]
     rungs[group] += 1
     after = ladders[group].arrangements[rungs[group]]
     width -= before.width - after.width
     reductions.push(Reduction { group, change: change_between(before.form, after.form), width })
+    proof one_more(ladders, ladders.size, made, reductions[made.size])
   }
 
   reductions
@@ -40,4 +66,42 @@ fn groups_in_turn(ladders: [Ladder]) -> List<Int> {
 fn change_between(before: Form, after: Form) -> Change {
   :open(open) = after else return :fold
   if before is :open(wider) and wider.columns == open.columns { :remove_caption } else { :shrink }
+}
+
+// Each reduction leaves the bar narrower than it was at any time before.
+pub spec fn always_narrows(full_width: Int, reductions: [Reduction]) -> Bool {
+  every at, reduction in reductions {
+    reduction.width < full_width
+      and every earlier in 0..at { reduction.width < reductions[earlier].width }
+  }
+}
+
+// The position that a group has reached on its ladder, once these reductions are made.
+pub spec fn rung_after(made: [Reduction], group: Int) -> Int {
+  made.count(reduction => reduction.group == group)
+}
+
+// The total width of the first few groups, without their gaps, once these reductions are made.
+pub spec fn groups_width(ladders: [Ladder], count: Int, made: [Reduction]) -> Int {
+  if count <= 0 or count > ladders.size { return 0 }
+  groups_width(ladders, count - 1, made) + ladders[count - 1].width_at(rung_after(made, count - 1))
+}
+
+proof fn unreduced(ladders: [Ladder], count: Int) {
+  require 0 <= count <= ladders.size
+  claim groups_width(ladders, count, []) == ladders[..count].sum(ladder => ladder.width_at(0))
+
+  if count > 0 { unreduced(ladders, count - 1) }
+}
+
+// A reduction changes the width of its own group, and of no other.
+proof fn one_more(ladders: [Ladder], count: Int, made: [Reduction], next: Reduction) {
+  require 0 <= count <= ladders.size and 0 <= next.group < ladders.size
+
+  spec rung = rung_after(made, next.group)
+  spec saved = ladders[next.group].width_at(rung) - ladders[next.group].width_at(rung + 1)
+  claim groups_width(ladders, count, made + [next])
+    == groups_width(ladders, count, made) - if next.group < count { saved } else { 0 }
+
+  if count > 0 { one_more(ladders, count - 1, made, next) }
 }
