@@ -7,8 +7,8 @@ pub module
 
 import ./src/arrangements { Ladder }
 import ./src/description
-import ./src/layout { place }
-import ./src/reductions { always_narrows, full_width_of, groups_width, reductions_of }
+import ./src/layout { are_in_a_row, has_form, height_needed, place }
+import ./src/reductions { always_narrows, full_width_of, groups_width, reductions_of, rung_after }
 
 pub type Length = description.Length
 pub type PositiveLength = description.PositiveLength
@@ -43,7 +43,9 @@ pub type Bar {
   // In the order that they're made as the bar narrows.
   pub readonly reductions: List<Reduction>,
 }
-  claim every ladder in @ladders { ladder.is_sound(@metrics) }
+  claim every ladder in @ladders {
+    ladder.is_sound(@metrics) and @height >= height_needed(ladder.group, @metrics)
+  }
   claim always_narrows(@full_width, @reductions)
   claim @full_width == width_with_gaps(@ladders, [], @metrics)
   claim every at, reduction in @reductions {
@@ -53,6 +55,8 @@ pub type Bar {
 // Works out every reduction. This takes time and memory that grow with the square of a group's
 // size.
 pub fn Bar.new(groups: [Group], metrics: Metrics = Metrics {}) -> Bar fails InvalidCommand {
+  claim if succeeds { result.groups() == groups and result.metrics == metrics }
+
   ladders = groups.map(group => Ladder.new(group, metrics))
   has_captions = groups.any(group => group.caption_width is not none)
   height = metrics.rows * metrics.row_height + if has_captions { metrics.caption_height } else { 0 }
@@ -61,26 +65,70 @@ pub fn Bar.new(groups: [Group], metrics: Metrics = Metrics {}) -> Bar fails Inva
 }
 
 // The width after every reduction. The bar overflows anything narrower.
-pub fn Bar.min_width(self) -> Int { @reductions.last()?.width else @full_width }
+pub fn Bar.min_width(self) -> Int { @width_after(@reductions.size) }
 
 // Lays the bar out with the fewest reductions that make it fit, or with all of them if none do.
 pub fn Bar.layout(self, available_width: Int) -> Layout {
-  var rungs = List.filled(@ladders.size, 0), width = @full_width
-  for reduction in @reductions {
-    if width <= available_width { break }
+  spec made = @reductions[..@reductions_needed(available_width)]
+
+  claim result.groups.size == @groups().size
+  claim every at, placed in result.groups {
+    placed.shows(@groups()[at]) and placed.is_tidy(@metrics)
+  }
+
+  claim are_in_a_row(result.groups, @metrics.group_gap, result.height)
+
+  // The width that the sequence promises is the one that the rectangles really take.
+  claim result.width == @width_after(made.size)
+  claim result.width == if result.groups.last() is some(last) { last.bounds.right() } else { 0 }
+
+  claim every at, placed in result.groups {
+    @ladders[at].arrangements.get(rung_after(made, at)) is some(reached)
+      and has_form(placed, reached.form)
+  }
+
+  count = @reductions_needed(available_width)
+  var rungs = List.filled(@ladders.size, 0)
+  for done, reduction in @reductions[..count] {
+    invariant rungs.size == @ladders.size
+    invariant every at, rung in rungs { rung == rung_after(made[..done], at) }
+
     rungs[reduction.group] += 1
-    width = reduction.width
   }
 
   var groups = List<PlacedGroup>(), x = 0
   for at, ladder in @ladders {
+    invariant groups.size == at and are_in_a_row(groups, @metrics.group_gap, @height)
+    invariant x == groups_width(@ladders, at, made) + at * @metrics.group_gap
+    invariant if at > 0 { x == groups[at - 1].bounds.right() + @metrics.group_gap }
+
     arrangement = ladder.arrangements[rungs[at]]
     groups.push(place(ladder.group, arrangement, x, @height, @metrics))
     x += arrangement.width + @metrics.group_gap
   }
 
-  Layout { groups, width, height: @height }
+  Layout { groups, width: @width_after(count), height: @height }
 }
+
+// How many of the reductions `layout` makes. Two widths with the same count have the same layout.
+pub fn Bar.reductions_needed(self, available_width: Int) -> Int {
+  claim 0 <= result <= @reductions.size
+  claim result == @reductions.size or @width_after(result) <= available_width
+  claim every fewer in 0..result { @width_after(fewer) > available_width }
+
+  for count in 0..@reductions.size {
+    if @width_after(count) <= available_width { return count }
+  }
+
+  @reductions.size
+}
+
+fn Bar.width_after(self, count: Int) -> Int {
+  if count == 0 { @full_width } else { @reductions[count - 1].width }
+}
+
+// The groups that the bar was made from.
+pub spec fn Bar.groups(self) -> [Group] { @ladders.map(ladder => ladder.group) }
 
 spec fn width_with_gaps(ladders: [Ladder], made: [Reduction], metrics: Metrics) -> Int {
   groups_width(ladders, ladders.size, made) + max(ladders.size - 1, 0) * metrics.group_gap

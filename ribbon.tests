@@ -43,6 +43,11 @@ test "a bar that fits exactly isn't reduced" {
     == [118, 118, 78, 78, 58]
 }
 
+test "a caller can tell how many reductions a width needs" {
+  bar = Bar.new([clipboard])
+  expect [118, 117, 78, 77, 0].map(width => bar.reductions_needed(width)) == [0, 1, 1, 2, 2]
+}
+
 test "a bar that can't fit overflows in its narrowest form" {
   bar = Bar.new([clipboard])
   expect bar.min_width() == 58

@@ -1,6 +1,6 @@
 // What the caller draws: a rectangle for each part of the bar, and the contents of each menu.
-import ./arrangements { Arrangement }
-import ./columns { Columns }
+import ./arrangements { Arrangement, Form }
+import ./columns { Columns, Slot }
 import ./description { ButtonSize, Command, Group, Metrics }
 
 // x and y are from the bar's top left corner.
@@ -32,6 +32,11 @@ pub fn place(
   height: Int,
   metrics: Metrics,
 ) -> PlacedGroup {
+  proved require arrangement.is_sound(group, metrics) and height >= height_needed(group, metrics)
+  claim result.bounds == Rect { x, y: 0, width: arrangement.width, height }
+  claim result.shows(group) and has_form(result, arrangement.form)
+  claim result.is_tidy(metrics)
+
   bounds = Rect { x, y: 0, width: arrangement.width, height }
   content: Content = match arrangement.form {
     :open(open) => {
@@ -50,6 +55,13 @@ pub fn place(
 }
 
 fn buttons_of(commands: [Command], columns: Columns, left: Int, metrics: Metrics) -> List<Button> {
+  claim result.size == columns.slots.size
+  claim every at, button in result {
+    at < commands.size
+      and button.id == commands[at].id
+      and button.fills(columns.slots[at], left, metrics)
+  }
+
   var buttons = List<Button>()
   for at, slot in columns.slots {
     bounds = Rect {
@@ -73,3 +85,73 @@ fn caption_of(group: Group, bounds: Rect, metrics: Metrics) -> Rect? {
 
 // Returns the x at which something of this width is in the middle of the bounds.
 fn centered(width: Int, bounds: Rect) -> Int { bounds.x + (bounds.width - width) / 2 }
+
+pub spec fn height_needed(group: Group, metrics: Metrics) -> Int {
+  metrics.rows * metrics.row_height
+    + if group.caption_width is none { 0 } else { metrics.caption_height }
+}
+
+// It has exactly the group's commands, in their order. Each button has one of its command's sizes,
+// at the width that was given for it, and linked commands have the same size.
+pub spec fn PlacedGroup.shows(self, group: Group) -> Bool {
+  commands = group.commands
+  @id == group.id and match @content {
+    :menu(menu) => menu.commands == commands.map(command => command.id)
+    :buttons(buttons) => buttons.size == commands.size and every at, button in buttons {
+      button.id == commands[at].id
+        and commands[at].width_at(button.size) == button.bounds.width
+        and if at > 0 and commands[at].linked_to_previous { button.size == buttons[at - 1].size }
+    }
+  }
+}
+
+// Everything is inside the group's bounds. The buttons are within the rows, in reading order with
+// no overlap, and the caption is below the rows.
+pub spec fn PlacedGroup.is_tidy(self, metrics: Metrics) -> Bool {
+  rows_end = metrics.rows * metrics.row_height
+  (if @caption is some(caption) { @bounds.encloses(caption) and caption.y >= rows_end })
+    and match @content {
+      :menu(menu) => @bounds.encloses(menu.button) and @caption is none
+      :buttons(buttons) => every at, button in buttons {
+        @bounds.encloses(button.bounds)
+          and button.bounds.bottom() <= rows_end
+          and every earlier in 0..at { buttons[earlier].bounds.precedes(button.bounds) }
+      }
+    }
+}
+
+pub spec fn has_form(placed: PlacedGroup, form: Form) -> Bool {
+  :buttons(buttons) = placed.content else return form is :folded
+  form is :open(open)
+    and buttons.size == open.columns.slots.size
+    and every at, button in buttons { button.size == open.columns.slots[at].size }
+}
+
+// The groups stand side by side from x = 0, a gap apart and all of this height.
+pub spec fn are_in_a_row(groups: [PlacedGroup], gap: Int, height: Int) -> Bool {
+  every at, group in groups {
+    group.bounds.y == 0
+      and group.bounds.height == height
+      and group.bounds.x == if at == 0 { 0 } else { groups[at - 1].bounds.right() + gap }
+  }
+}
+
+spec fn Button.fills(self, slot: Slot, left: Int, metrics: Metrics) -> Bool {
+  @size == slot.size
+    and @bounds.x == left + slot.x
+    and @bounds.y == slot.row * metrics.row_height
+    and @bounds.width == slot.width
+    and @bounds.height == metrics.rows_taken(slot.size) * metrics.row_height
+}
+
+pub spec fn Rect.right(self) -> Int { @x + @width }
+spec fn Rect.bottom(self) -> Int { @y + @height }
+
+spec fn Rect.encloses(self, inner: Rect) -> Bool {
+  @x <= inner.x and inner.right() <= @right() and @y <= inner.y and inner.bottom() <= @bottom()
+}
+
+// It's wholly to the left of the other, or wholly above it in the same column.
+spec fn Rect.precedes(self, other: Rect) -> Bool {
+  @right() <= other.x or (@x == other.x and @bottom() <= other.y)
+}
