@@ -8,7 +8,10 @@ pub module
 import ./src/arrangements { Ladder }
 import ./src/description
 import ./src/layout { are_in_a_row, has_form, height_needed, place }
-import ./src/reductions { always_narrows, full_width_of, groups_width, reductions_of, rung_after }
+import ./src/reductions {
+  always_narrows, full_width_of, groups_width, reductions_of, rung_after, stays_on,
+  more_groups_are_wider,
+}
 
 pub type Length = description.Length
 pub type PositiveLength = description.PositiveLength
@@ -46,7 +49,7 @@ pub type Bar {
   claim every ladder in @ladders {
     ladder.is_sound(@metrics) and @height >= height_needed(ladder.group, @metrics)
   }
-  claim always_narrows(@full_width, @reductions)
+  claim always_narrows(@full_width, @reductions) and stays_on(@ladders, @reductions)
   claim @full_width == width_with_gaps(@ladders, [], @metrics)
   claim every at, reduction in @reductions {
     reduction.width == width_with_gaps(@ladders, @reductions[..at + 1], @metrics)
@@ -71,6 +74,7 @@ pub fn Bar.min_width(self) -> Int { @width_after(@reductions.size) }
 pub fn Bar.layout(self, available_width: Int) -> Layout {
   spec made = @reductions[..@reductions_needed(available_width)]
 
+  claim never panics
   claim result.groups.size == @groups().size
   claim every at, placed in result.groups {
     placed.shows(@groups()[at]) and placed.is_tidy(@metrics)
@@ -99,12 +103,14 @@ pub fn Bar.layout(self, available_width: Int) -> Layout {
   var groups = List<PlacedGroup>(), x = 0
   for at, ladder in @ladders {
     invariant groups.size == at and are_in_a_row(groups, @metrics.group_gap, @height)
-    invariant x == groups_width(@ladders, at, made) + at * @metrics.group_gap
-    invariant if at > 0 { x == groups[at - 1].bounds.right() + @metrics.group_gap }
+    invariant x >= 0 and x == groups_width(@ladders, at, made) + max(at - 1, 0) * @metrics.group_gap
+    invariant if at > 0 { x == groups[at - 1].bounds.right() }
 
+    proof more_groups_are_wider(@ladders, at + 1, @ladders.size, made)
+    if at > 0 { x += @metrics.group_gap }
     arrangement = ladder.arrangements[rungs[at]]
     groups.push(place(ladder.group, arrangement, x, @height, @metrics))
-    x += arrangement.width + @metrics.group_gap
+    x += arrangement.width
   }
 
   Layout { groups, width: @width_after(count), height: @height }

@@ -17,8 +17,8 @@ pub fn full_width_of(ladders: [Ladder], metrics: Metrics) -> Int {
 }
 
 pub fn reductions_of(ladders: [Ladder], full_width: Int) -> List<Reduction> {
-  proved require every ladder in ladders { ladder.narrows() }
-  claim always_narrows(full_width, result)
+  proved require every ladder in ladders { ladder.arrangements.size > 0 and ladder.narrows() }
+  claim always_narrows(full_width, result) and stays_on(ladders, result)
   claim every at, reduction in result {
     full_width - reduction.width
       == groups_width(ladders, ladders.size, [])
@@ -30,7 +30,7 @@ pub fn reductions_of(ladders: [Ladder], full_width: Int) -> List<Reduction> {
     invariant rungs.size == ladders.size
     invariant every at, rung in rungs { rung == rung_after(reductions, at) }
     invariant width == (reductions.last()?.width else full_width)
-    invariant always_narrows(full_width, reductions)
+    invariant always_narrows(full_width, reductions) and stays_on(ladders, reductions)
     invariant full_width - width
       == groups_width(ladders, ladders.size, []) - groups_width(ladders, ladders.size, reductions)
     invariant every at, reduction in reductions {
@@ -76,6 +76,12 @@ pub spec fn always_narrows(full_width: Int, reductions: [Reduction]) -> Bool {
   }
 }
 
+// Each reduction names one of the groups, and none takes its group past the end of its ladder.
+pub spec fn stays_on(ladders: [Ladder], reductions: [Reduction]) -> Bool {
+  (every reduction in reductions { 0 <= reduction.group < ladders.size })
+    and every at, ladder in ladders { rung_after(reductions, at) < ladder.arrangements.size }
+}
+
 // The position that a group has reached on its ladder, once these reductions are made.
 pub spec fn rung_after(made: [Reduction], group: Int) -> Int {
   made.count(reduction => reduction.group == group)
@@ -104,4 +110,12 @@ proof fn one_more(ladders: [Ladder], count: Int, made: [Reduction], next: Reduct
     == groups_width(ladders, count, made) - if next.group < count { saved } else { 0 }
 
   if count > 0 { one_more(ladders, count - 1, made, next) }
+}
+
+pub proof fn more_groups_are_wider(ladders: [Ladder], few: Int, many: Int, made: [Reduction]) {
+  require 0 <= few <= many <= ladders.size
+  require every at, ladder in ladders { ladder.width_at(rung_after(made, at)) >= 0 }
+  claim groups_width(ladders, few, made) <= groups_width(ladders, many, made)
+
+  if few < many { more_groups_are_wider(ladders, few, many - 1, made) }
 }

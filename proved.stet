@@ -1,0 +1,41 @@
+// Rules that compare several calls. This file is only here for its proofs.
+import ./ribbon { Bar, Content }
+
+pub proof fn narrowing_never_enlarges(bar: Bar, wide: Int, narrow: Int) {
+  require narrow <= wide
+  claim bar.layout(narrow).width <= bar.layout(wide).width
+  claim every at, group in bar.layout(narrow).groups {
+    not has_grown(bar.layout(wide).groups[at].content, group.content)
+  }
+}
+
+// This names the sizes, so that it doesn't rely on the ranks that the code compares.
+spec fn has_grown(before: Content, after: Content) -> Bool {
+  :buttons(now) = after else return false
+  :buttons(earlier) = before else return true
+  now.size != earlier.size or any at, button in now {
+    (earlier[at].size is :small and button.size is not :small)
+      or (earlier[at].size is :medium and button.size is :large)
+  }
+}
+
+// Every reduction is the layout for some width, and that's narrower than the layouts before it.
+pub proof fn each_reduction_saves_width(bar: Bar, earlier: Int, at: Int) {
+  require 0 <= at < bar.reductions.size
+
+  spec width = bar.reductions[at].width
+  claim bar.layout(width).width == width
+  claim width < bar.layout(bar.full_width).width
+  claim if 0 <= earlier < at { width < bar.layout(bar.reductions[earlier].width).width }
+}
+
+pub proof fn fits_whenever_it_can(bar: Bar, available_width: Int) {
+  claim bar.layout(available_width).width <= max(available_width, bar.min_width())
+}
+
+// If the layout for some other width would fit too, it's no wider than the one that's given.
+pub proof fn wastes_no_room(bar: Bar, available_width: Int, other_width: Int) {
+  claim if bar.layout(other_width).width <= available_width {
+    bar.layout(other_width).width <= bar.layout(available_width).width
+  }
+}
