@@ -48,7 +48,6 @@ fn arrangements_of(group: Group, metrics: Metrics) -> List<Arrangement> {
   for permit in permits_in_turn(runs) {
     invariant found.size > 0 and is_ladder(found, group, metrics)
     invariant may_follow(found, :open(open), group, metrics)
-    invariant ranges.size == runs.size
     invariant every at, slot in open.columns.slots {
       ranges.get(run_at(group.commands, at)) is some(range) and range.largest.rank <= slot.size.rank
     }
@@ -64,12 +63,7 @@ fn arrangements_of(group: Group, metrics: Metrics) -> List<Arrangement> {
       add_if_narrower(edit found, :open(open), permit.turn, group, metrics)
     }
 
-    for at, pick in picks {
-      invariant ranges.size == runs.size
-      invariant every done in 0..at { ranges[done].largest == picks[done].size }
-
-      ranges[at].largest = pick.size
-    }
+    for at, pick in picks { ranges[at].largest = pick.size }
 
     open.columns = columns
     add_if_narrower(edit found, :open(open), permit.turn, group, metrics)

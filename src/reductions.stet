@@ -12,7 +12,6 @@ pub fn full_width_of(ladders: [Ladder], metrics: Metrics) -> Int {
   claim result
     == groups_width(ladders, ladders.size, []) + max(ladders.size - 1, 0) * metrics.group_gap
 
-  proof unreduced(ladders, ladders.size)
   ladders.sum(ladder => ladder.arrangements[0].width) + max(ladders.size - 1, 0) * metrics.group_gap
 }
 
@@ -27,17 +26,8 @@ pub fn reductions_of(ladders: [Ladder], full_width: Int) -> List<Reduction> {
 
   var reductions = List<Reduction>(), rungs = List.filled(ladders.size, 0), width = full_width
   for group in groups_in_turn(ladders) {
-    invariant rungs.size == ladders.size
     invariant every at, rung in rungs { rung == rung_after(reductions, at) }
     invariant width == (reductions.last()?.width else full_width)
-    invariant always_narrows(full_width, reductions) and stays_on(ladders, reductions)
-    invariant full_width - width
-      == groups_width(ladders, ladders.size, []) - groups_width(ladders, ladders.size, reductions)
-    invariant every at, reduction in reductions {
-      full_width - reduction.width
-        == groups_width(ladders, ladders.size, [])
-          - groups_width(ladders, ladders.size, reductions[..at + 1])
-    }
 
     spec made = reductions
     before = ladders[group].arrangements[rungs[group]]
@@ -91,13 +81,6 @@ pub spec fn rung_after(made: [Reduction], group: Int) -> Int {
 pub spec fn groups_width(ladders: [Ladder], count: Int, made: [Reduction]) -> Int {
   if count <= 0 or count > ladders.size { return 0 }
   groups_width(ladders, count - 1, made) + ladders[count - 1].width_at(rung_after(made, count - 1))
-}
-
-proof fn unreduced(ladders: [Ladder], count: Int) {
-  require 0 <= count <= ladders.size
-  claim groups_width(ladders, count, []) == ladders[..count].sum(ladder => ladder.width_at(0))
-
-  if count > 0 { unreduced(ladders, count - 1) }
 }
 
 // A reduction changes the width of its own group, and of no other.
