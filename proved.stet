@@ -31,6 +31,7 @@ pub proof fn each_reduction_saves_width(bar: Bar, earlier: Int, at: Int) {
 
 pub proof fn fits_whenever_it_can(bar: Bar, available_width: Int) {
   claim bar.layout(available_width).width <= max(available_width, bar.min_width())
+  claim bar.layout(available_width).width >= bar.min_width()
 }
 
 // If the layout for some other width would fit too, it's no wider than the one that's given.

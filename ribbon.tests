@@ -73,6 +73,23 @@ test "a fault in any group is refused" {
   expect Bar.new([clipboard, broken]) fails InvalidCommand { group: "font", command: "bold", .. }
 }
 
+test "a bar of many large groups fits at every stage" {
+  commands = List.filled_by(60, at => Command {
+    id: "{at}",
+    large: 40 + at % 23,
+    medium: 60 + at % 41,
+    small: 24,
+    importance: at % 5,
+  })
+
+  bar = Bar.new(List.filled(50, Group { ..clipboard, commands }))
+  expect bar.min_width() == 50 * 58 + 49
+  for width in bar.min_width()..bar.full_width by 5000 {
+    bounds = bar.layout(width).groups[49].bounds
+    expect bounds.x + bounds.width <= width
+  }
+}
+
 test "the largest lengths don't overflow" {
   most = 0x7fff_ffff
   command = Command { id: "huge", large: most, medium: most, importance: Int.max_value() }
