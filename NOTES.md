@@ -21,3 +21,18 @@
 5. The bar fits my window if its reductions can make it fit, and takes no more of them than that needs.
 6. No button covers another or sticks out of its group, and no column has more than three rows.
 7. A button only appears in a size that its command has, at the width that was given for that size.
+
+## Other rules that a user would notice
+- Among equals, the command or the group on the right gives way first.
+- A button shrinks only when that narrows its group's columns, so an unimportant command may keep a
+  label that costs nothing while a more important one loses its own.
+- Columns are broken where the group comes out narrowest. In a tie, the columns on the left are fuller.
+- Linked commands that need more than one column fill them from the top, and share none of them.
+- Stacked buttons keep their own widths, and line up at the top and left of their column.
+- Buttons and their caption are centered on each other. Spare width is left at the right of the bar.
+- A caption that holds up no shrinking stays until all shrinking is done. It never comes back as the
+  bar narrows.
+- A menu button is as tall as the whole bar, and its group has no caption rectangle.
+- The bar has room for captions at every width, if any group has one.
+- Empty groups and empty bars are allowed. An empty group keeps its padding.
+- Ids are only handed back, and needn't be unique.
