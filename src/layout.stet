@@ -99,10 +99,17 @@ pub spec fn PlacedGroup.shows(self, group: Group) -> Bool {
     :menu(menu) => menu.commands == commands.map(command => command.id)
     :buttons(buttons) => buttons.size == commands.size and every at, button in buttons {
       button.id == commands[at].id
-        and commands[at].width_at(button.size) == button.bounds.width
+        and has_given_width(button, commands[at])
         and if at > 0 and commands[at].linked_to_previous { button.size == buttons[at - 1].size }
     }
   }
+}
+
+// This names the fields, so that it doesn't rely on the code's own `width_at`.
+spec fn has_given_width(button: Button, command: Command) -> Bool {
+  (button.size is :large and command.large == button.bounds.width)
+    or (button.size is :medium and command.medium == button.bounds.width)
+    or (button.size is :small and command.small == button.bounds.width)
 }
 
 // Everything is inside the group's bounds. The buttons are within the rows, in reading order with
@@ -131,6 +138,7 @@ pub spec fn has_form(placed: PlacedGroup, form: Form) -> Bool {
 pub spec fn are_in_a_row(groups: [PlacedGroup], gap: Int, height: Int) -> Bool {
   every at, group in groups {
     group.bounds.y == 0
+      and group.bounds.width >= 0
       and group.bounds.height == height
       and group.bounds.x == if at == 0 { 0 } else { groups[at - 1].bounds.right() + gap }
   }
