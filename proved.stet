@@ -1,5 +1,6 @@
-// Rules that compare several calls. This file is only here for its proofs.
-import ./ribbon { Bar, Content }
+// Rules that compare several calls, or follow from a call's claims. This file is only here for its
+// proofs.
+import ./ribbon { Bar, Button, Content }
 
 pub proof fn narrowing_never_enlarges(bar: Bar, wide: Int, narrow: Int) {
   require narrow <= wide
@@ -38,5 +39,23 @@ pub proof fn fits_whenever_it_can(bar: Bar, available_width: Int) {
 pub proof fn wastes_no_room(bar: Bar, available_width: Int, other_width: Int) {
   claim if bar.layout(other_width).width <= available_width {
     bar.layout(other_width).width <= bar.layout(available_width).width
+  }
+}
+
+pub proof fn columns_are_short(bar: Bar, available_width: Int) {
+  claim every group in bar.layout(available_width).groups {
+    if group.content is :buttons(buttons) { has_short_columns(buttons, bar.given_metrics().rows) }
+  }
+}
+
+// Of any `rows + 1` buttons, the last is wholly to the right of the first. A large button has
+// nothing above or below it.
+spec fn has_short_columns(buttons: [Button], rows: Int) -> Bool {
+  every at, button in buttons {
+    every earlier in 0..at {
+      if at - earlier >= rows or button.size is :large or buttons[earlier].size is :large {
+        buttons[earlier].bounds.right() <= button.bounds.x
+      }
+    }
   }
 }

@@ -58,7 +58,9 @@ pub type Bar {
 // Works out every reduction. This takes time and memory that grow with the square of a group's
 // size.
 pub fn Bar.new(groups: [Group], metrics: Metrics = Metrics {}) -> Bar fails InvalidCommand {
-  claim if succeeds { result.groups() == groups and result.metrics == metrics }
+  claim if succeeds {
+    result.groups() == groups and result.given_metrics() == metrics
+  }
 
   ladders = groups.map(group => Ladder.new(group, metrics))
   has_captions = groups.any(group => group.caption_width is not none)
@@ -135,6 +137,9 @@ fn Bar.width_after(self, count: Int) -> Int {
 
 // The groups that the bar was made from.
 pub spec fn Bar.groups(self) -> [Group] { @ladders.map(ladder => ladder.group) }
+
+// The metrics that the bar was made with.
+pub spec fn Bar.given_metrics(self) -> Metrics { @metrics }
 
 spec fn width_with_gaps(ladders: [Ladder], made: [Reduction], metrics: Metrics) -> Int {
   groups_width(ladders, ladders.size, made) + max(ladders.size - 1, 0) * metrics.group_gap

@@ -112,8 +112,13 @@ spec fn has_given_width(button: Button, command: Command) -> Bool {
     or (button.size is :small and command.small == button.bounds.width)
 }
 
-// Everything is inside the group's bounds. The buttons are within the rows, in reading order with
-// no overlap, and the caption is below the rows.
+// This names the sizes, so that it doesn't rely on the code's own `rows_taken`.
+spec fn has_given_height(button: Button, metrics: Metrics) -> Bool {
+  button.bounds.height == metrics.row_height * if button.size is :large { metrics.rows } else { 1 }
+}
+
+// Everything is inside the group's bounds. The buttons have their heights and are within the rows,
+// in reading order with no overlap, and the caption is below the rows.
 pub spec fn PlacedGroup.is_tidy(self, metrics: Metrics) -> Bool {
   rows_end = metrics.rows * metrics.row_height
   (if @caption is some(caption) { @bounds.encloses(caption) and caption.y >= rows_end })
@@ -121,6 +126,7 @@ pub spec fn PlacedGroup.is_tidy(self, metrics: Metrics) -> Bool {
       :menu(menu) => @bounds.encloses(menu.button) and @caption is none
       :buttons(buttons) => every at, button in buttons {
         @bounds.encloses(button.bounds)
+          and has_given_height(button, metrics)
           and button.bounds.bottom() <= rows_end
           and every earlier in 0..at { buttons[earlier].bounds.precedes(button.bounds) }
       }
