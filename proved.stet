@@ -30,6 +30,21 @@ pub proof fn each_reduction_saves_width(bar: Bar, earlier: Int, at: Int) {
   claim if 0 <= earlier < at { width < bar.layout(bar.reductions[earlier].width).width }
 }
 
+// A reduction's whole saving comes out of what a user sees of the group that it names.
+pub proof fn each_reduction_shows(bar: Bar, at: Int) {
+  require 0 <= at < bar.reductions.size
+
+  spec group = bar.reductions[at].group
+  spec wide = if at == 0 { bar.full_width } else { bar.reductions[at - 1].width }
+  spec narrow = bar.reductions[at].width
+  claim bar.layout(wide).groups[group].shown_width()
+      - bar.layout(narrow).groups[group].shown_width()
+    == wide - narrow
+
+  prove bar.reductions_needed(wide) == at and bar.reductions_needed(narrow) == at + 1
+  bar.saving_is_its_groups(at)
+}
+
 pub proof fn fits_whenever_it_can(bar: Bar, available_width: Int) {
   claim bar.layout(available_width).width <= max(available_width, bar.min_width())
   claim bar.layout(available_width).width >= bar.min_width()

@@ -10,7 +10,7 @@ import ./src/description
 import ./src/layout { are_in_a_row, has_form, height_needed, place }
 import ./src/reductions {
   always_narrows, full_width_of, groups_width, reductions_of, rung_after, stays_on,
-  more_groups_are_wider,
+  more_groups_are_wider, one_more,
 }
 
 pub type Length = description.Length
@@ -79,7 +79,7 @@ pub fn Bar.layout(self, available_width: Int) -> Layout {
   claim never panics
   claim result.groups.size == @groups().size
   claim every at, placed in result.groups {
-    placed.shows(@groups()[at]) and placed.is_tidy(@metrics)
+    placed.shows(@groups()[at]) and placed.is_tidy(@metrics) and placed.has_no_slack(@metrics)
   }
 
   claim are_in_a_row(result.groups, @metrics.group_gap, result.height)
@@ -91,6 +91,7 @@ pub fn Bar.layout(self, available_width: Int) -> Layout {
   claim every at, placed in result.groups {
     @ladders[at].arrangements.get(rung_after(made, at)) is some(reached)
       and has_form(placed, reached.form)
+      and placed.bounds.width == @group_width_after(made.size, at)
   }
 
   count = @reductions_needed(available_width)
@@ -140,6 +141,23 @@ pub spec fn Bar.groups(self) -> [Group] { @ladders.map(ladder => ladder.group) }
 
 // The metrics that the bar was made with.
 pub spec fn Bar.given_metrics(self) -> Metrics { @metrics }
+
+// A group's width, with its padding, after the first few reductions.
+internal spec fn Bar.group_width_after(self, count: Int, group: Int) -> Int {
+  ladder = @ladders.get(group) else return 0
+  ladder.width_at(rung_after(@reductions.first_items(count), group))
+}
+
+internal proof fn Bar.saving_is_its_groups(self, at: Int) {
+  require 0 <= at < @reductions.size
+
+  spec group = @reductions[at].group
+  claim @group_width_after(at, group) - @group_width_after(at + 1, group)
+    == @width_after(at) - @width_after(at + 1)
+
+  one_more(@ladders, @ladders.size, @reductions[..at], @reductions[at])
+  prove @reductions[..at + 1] == @reductions[..at] + [@reductions[at]]
+}
 
 spec fn width_with_gaps(ladders: [Ladder], made: [Reduction], metrics: Metrics) -> Int {
   groups_width(ladders, ladders.size, made) + max(ladders.size - 1, 0) * metrics.group_gap

@@ -152,18 +152,20 @@ spec fn may_follow(found: [Arrangement], form: Form, group: Group, metrics: Metr
   form.is_sound(group, metrics) and every earlier in found { form.is_no_larger_than(earlier.form) }
 }
 
-// Everything that the arrangement shows fits between its paddings.
+// What the arrangement shows exactly fills the room between its paddings.
 pub spec fn Arrangement.is_sound(self, group: Group, metrics: Metrics) -> Bool {
   room = @width - 2 * metrics.group_padding
   @form.is_sound(group, metrics) and match @form {
-    :open(open) => open.columns.width <= room and shown_caption_width(open, group) <= room
-    :folded => group.menu_width <= room
+    :open(open) => room == max(open.columns.width, shown_caption_width(open, group))
+    :folded => room == group.menu_width
   }
 }
 
 spec fn Form.is_sound(self, group: Group, metrics: Metrics) -> Bool {
   :open(open) = self else return true
-  open.columns.suits(group.commands) and open.columns.is_tidy(metrics)
+  open.columns.suits(group.commands)
+    and open.columns.is_tidy(metrics)
+    and open.columns.is_packed(metrics)
 }
 
 pub spec fn Form.is_no_larger_than(self, other: Form) -> Bool {

@@ -9,7 +9,7 @@ pub data Slot { size: ButtonSize, x: Int, row: Int, width: PositiveLength }
 pub data Columns { slots: List<Slot>, width: Int }
 
 pub fn columns_of(commands: [Command], picks: [Pick], metrics: Metrics) -> Columns {
-  claim result.suits(commands) and result.is_tidy(metrics)
+  claim result.suits(commands) and result.is_tidy(metrics) and result.is_packed(metrics)
   claim every at, slot in result.slots {
     picks.get(run_at(commands, at)) is some(pick) and slot.size == pick.size
   }
@@ -26,6 +26,13 @@ pub fn columns_of(commands: [Command], picks: [Pick], metrics: Metrics) -> Colum
 
     invariant every slot in slots {
       slot.is_within(width, metrics) and slot.precedes(x, row, metrics)
+    }
+
+    invariant width == width_of(slots) and are_packed(slots, metrics)
+    invariant if done == 0 {
+      x == 0 and row == 0
+    } else {
+      slots[done - 1].is_just_above(x, row, metrics)
     }
 
     if not command.linked_to_previous { runs_begun += 1 }
@@ -71,6 +78,33 @@ pub spec fn Columns.is_tidy(self, metrics: Metrics) -> Bool {
     and every at, slot in @slots {
       every earlier in 0..at { @slots[earlier].precedes(slot.x, slot.row, metrics) }
     }
+}
+
+// There's no slack between the slots, or beside them.
+pub spec fn Columns.is_packed(self, metrics: Metrics) -> Bool {
+  @width == width_of(@slots) and are_packed(@slots, metrics)
+}
+
+// Each slot is right under the one before it, or heads a column that's one gap from the last.
+spec fn are_packed(slots: [Slot], metrics: Metrics) -> Bool {
+  every at, slot in slots {
+    if at == 0 {
+      slot.x == 0 and slot.row == 0
+    } else {
+      slots[at - 1].is_just_above(slot.x, slot.row, metrics)
+        or (slot.row == 0 and slot.x == width_of(slots[..at]) + metrics.column_gap)
+    }
+  }
+}
+
+// How far to the right the slots reach.
+pub spec fn width_of(slots: [Slot]) -> Int {
+  last = slots.last() else return 0
+  max(width_of(slots[..slots.size - 1]), last.x + last.width)
+}
+
+spec fn Slot.is_just_above(self, x: Int, row: Int, metrics: Metrics) -> Bool {
+  @x == x and @row + metrics.rows_taken(@size) == row
 }
 
 spec fn Slot.is_within(self, width: Int, metrics: Metrics) -> Bool {

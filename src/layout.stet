@@ -1,6 +1,6 @@
 // What the caller draws: a rectangle for each part of the bar, and the contents of each menu.
 import ./arrangements { Arrangement, Form }
-import ./columns { Columns, Slot }
+import ./columns { Columns, Slot, width_of }
 import ./description { ButtonSize, Command, Group, Metrics }
 
 // x and y are from the bar's top left corner.
@@ -35,13 +35,20 @@ pub fn place(
   proved require arrangement.is_sound(group, metrics) and height >= height_needed(group, metrics)
   claim result.bounds == Rect { x, y: 0, width: arrangement.width, height }
   claim result.shows(group) and has_form(result, arrangement.form)
-  claim result.is_tidy(metrics)
+  claim result.is_tidy(metrics) and result.has_no_slack(metrics)
 
   bounds = Rect { x, y: 0, width: arrangement.width, height }
   content: Content = match arrangement.form {
     :open(open) => {
       left = centered(open.columns.width, bounds)
-      :buttons(buttons_of(group.commands, open.columns, left, metrics))
+      buttons = buttons_of(group.commands, open.columns, left, metrics)
+      prove every count in 0..=buttons.size {
+        span_of(buttons[..count]) == width_of(open.columns.slots[..count])
+      } by {
+        spans_agree(buttons, open.columns.slots, count, left, metrics)
+      }
+
+      :buttons(buttons)
     }
     :folded => {
       button = Rect { ..bounds, x: centered(group.menu_width, bounds), width: group.menu_width }
@@ -92,17 +99,20 @@ pub spec fn height_needed(group: Group, metrics: Metrics) -> Int {
 }
 
 // It has exactly the group's commands, in their order. Each button has one of its command's sizes,
-// at the width that was given for it, and linked commands have the same size.
+// and linked commands have the same size. Everything has the width that was given for it.
 pub spec fn PlacedGroup.shows(self, group: Group) -> Bool {
   commands = group.commands
-  @id == group.id and match @content {
-    :menu(menu) => menu.commands == commands.map(command => command.id)
-    :buttons(buttons) => buttons.size == commands.size and every at, button in buttons {
-      button.id == commands[at].id
-        and has_given_width(button, commands[at])
-        and if at > 0 and commands[at].linked_to_previous { button.size == buttons[at - 1].size }
+  @id == group.id
+    and (if @caption is some(caption) { group.caption_width == caption.width })
+    and match @content {
+      :menu(menu) => menu.commands == commands.map(command => command.id)
+        and menu.button.width == group.menu_width
+      :buttons(buttons) => buttons.size == commands.size and every at, button in buttons {
+        button.id == commands[at].id
+          and has_given_width(button, commands[at])
+          and if at > 0 and commands[at].linked_to_previous { button.size == buttons[at - 1].size }
+      }
     }
-  }
 }
 
 // This names the fields, so that it doesn't rely on the code's own `width_at`.
@@ -117,20 +127,61 @@ spec fn has_given_height(button: Button, metrics: Metrics) -> Bool {
   button.bounds.height == metrics.row_height * if button.size is :large { metrics.rows } else { 1 }
 }
 
-// Everything is inside the group's bounds. The buttons have their heights and are within the rows,
-// in reading order with no overlap, and the caption is below the rows.
+// Everything is between the group's paddings. The buttons have their heights and are within the
+// rows, in reading order with no overlap, and the caption is below the rows.
 pub spec fn PlacedGroup.is_tidy(self, metrics: Metrics) -> Bool {
   rows_end = metrics.rows * metrics.row_height
-  (if @caption is some(caption) { @bounds.encloses(caption) and caption.y >= rows_end })
+  padding = metrics.group_padding
+  (if @caption is some(caption) { @bounds.encloses(caption, padding) and caption.y >= rows_end })
     and match @content {
-      :menu(menu) => @bounds.encloses(menu.button) and @caption is none
+      :menu(menu) => @bounds.encloses(menu.button, padding) and @caption is none
       :buttons(buttons) => every at, button in buttons {
-        @bounds.encloses(button.bounds)
+        @bounds.encloses(button.bounds, padding)
           and has_given_height(button, metrics)
           and button.bounds.bottom() <= rows_end
           and every earlier in 0..at { buttons[earlier].bounds.precedes(button.bounds) }
       }
     }
+}
+
+// The group is just as wide as what it shows and its padding, and its buttons are packed.
+pub spec fn PlacedGroup.has_no_slack(self, metrics: Metrics) -> Bool {
+  @bounds.width == @shown_width() + 2 * metrics.group_padding
+    and if @content is :buttons(buttons) { are_packed(buttons, metrics.column_gap) }
+}
+
+// The width of the widest thing that a user sees: the caption, the buttons or the menu's button.
+pub spec fn PlacedGroup.shown_width(self) -> Int {
+  max(@caption?.width else 0, match @content {
+    :buttons(buttons) => span_of(buttons)
+    :menu(menu) => menu.button.width
+  })
+}
+
+// From the first button's left edge to the right edge that's furthest from it.
+spec fn span_of(buttons: [Button]) -> Int {
+  last = buttons.last() else return 0
+  max(span_of(buttons[..buttons.size - 1]), last.bounds.right() - buttons[0].bounds.x)
+}
+
+// Each button is right under the one before it, or heads a column that's one gap from the last.
+spec fn are_packed(buttons: [Button], gap: Int) -> Bool {
+  every at, button in buttons {
+    (at > 0 and buttons[at - 1].bounds.is_just_above(button.bounds))
+      or (button.bounds.y == 0
+        and if at > 0 {
+          button.bounds.x == buttons[0].bounds.x + span_of(buttons[..at]) + gap
+        })
+  }
+}
+
+proof fn spans_agree(buttons: [Button], slots: [Slot], count: Int, left: Int, metrics: Metrics) {
+  require 0 <= count <= slots.size and buttons.size == slots.size
+  require every at, button in buttons { button.fills(slots[at], left, metrics) }
+  require if slots.size > 0 { slots[0].x == 0 }
+  claim span_of(buttons[..count]) == width_of(slots[..count])
+
+  if count > 0 { spans_agree(buttons, slots, count - 1, left, metrics) }
 }
 
 pub spec fn has_form(placed: PlacedGroup, form: Form) -> Bool {
@@ -161,9 +212,14 @@ spec fn Button.fills(self, slot: Slot, left: Int, metrics: Metrics) -> Bool {
 pub spec fn Rect.right(self) -> Int { @x + @width }
 spec fn Rect.bottom(self) -> Int { @y + @height }
 
-spec fn Rect.encloses(self, inner: Rect) -> Bool {
-  @x <= inner.x and inner.right() <= @right() and @y <= inner.y and inner.bottom() <= @bottom()
+spec fn Rect.encloses(self, inner: Rect, padding: Int) -> Bool {
+  @x + padding <= inner.x
+    and inner.right() <= @right() - padding
+    and @y <= inner.y
+    and inner.bottom() <= @bottom()
 }
+
+spec fn Rect.is_just_above(self, other: Rect) -> Bool { @x == other.x and @bottom() == other.y }
 
 // It's wholly to the left of the other, or wholly above it in the same column.
 spec fn Rect.precedes(self, other: Rect) -> Bool {

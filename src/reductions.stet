@@ -84,7 +84,7 @@ pub spec fn groups_width(ladders: [Ladder], count: Int, made: [Reduction]) -> In
 }
 
 // A reduction changes the width of its own group, and of no other.
-proof fn one_more(ladders: [Ladder], count: Int, made: [Reduction], next: Reduction) {
+pub proof fn one_more(ladders: [Ladder], count: Int, made: [Reduction], next: Reduction) {
   require 0 <= count <= ladders.size and 0 <= next.group < ladders.size
 
   spec rung = rung_after(made, next.group)
