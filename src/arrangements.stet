@@ -26,12 +26,14 @@ pub data Arrangement { form: Form, width: Int, turn: Turn }
 pub type Ladder { pub readonly group: Group, pub readonly arrangements: List<Arrangement> }
 
 pub fn Ladder.new(take group: Group, metrics: Metrics) -> Ladder fails InvalidCommand {
+  claim succeeds == (old group).is_valid()
   claim if succeeds { result.group == old group and result.is_sound(metrics) }
 
   Ladder { arrangements: arrangements_of(group, metrics), group }
 }
 
 fn arrangements_of(group: Group, metrics: Metrics) -> List<Arrangement> {
+  claim succeeds == group.is_valid()
   claim if succeeds { result.size > 0 and is_ladder(result, group, metrics) }
 
   runs = runs_of(group, metrics)

@@ -50,6 +50,42 @@ pub data Group {
   caption_width: Length? = none,
 }
 
+// Its first command isn't linked, and any commands that are linked together have a size in common.
+// That includes a command on its own.
+pub spec fn Group.is_valid(self) -> Bool {
+  (if @commands.first() is some(first) { not first.linked_to_previous })
+    and every end in 1..=@commands.size {
+      every start in 0..end {
+        if are_linked(@commands, start, end) { share_a_size(@commands, start, end) }
+      }
+    }
+}
+
+pub spec fn are_linked(commands: [Command], start: Int, end: Int) -> Bool {
+  every at, command in commands {
+    if start < at < end { command.linked_to_previous }
+  }
+}
+
+pub spec fn share_a_size(commands: [Command], start: Int, end: Int) -> Bool {
+  all_have(:large, commands, start, end)
+    or all_have(:medium, commands, start, end)
+    or all_have(:small, commands, start, end)
+}
+
+pub spec fn all_have(size: ButtonSize, commands: [Command], start: Int, end: Int) -> Bool {
+  every at, command in commands {
+    if start <= at < end { command.has(size) }
+  }
+}
+
+// This names the fields, so that it doesn't rely on the code's own `width_at`.
+pub spec fn Command.has(self, size: ButtonSize) -> Bool {
+  (size is :large and @large is not none)
+    or (size is :medium and @medium is not none)
+    or (size is :small and @small is not none)
+}
+
 pub data Metrics {
   rows: RowCount = 3,
   row_height: PositiveLength = 24,

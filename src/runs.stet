@@ -1,6 +1,9 @@
 // Divides a group into runs. A run is a lone command, or neighbors that are linked. Sizes are only
 // ever chosen for whole runs, which is what keeps linked commands alike.
-import ./description { ButtonSize, Command, Group, InvalidCommand, Metrics, largest_first }
+import ./description {
+  ButtonSize, Command, Group, InvalidCommand, Metrics, all_have, are_linked, largest_first,
+  share_a_size,
+}
 
 // A size that every command in a run has, and the width that the run takes at that size.
 pub data Choice { size: ButtonSize, width: Int }
@@ -16,6 +19,8 @@ pub data Run {
 }
 
 pub fn runs_of(group: Group, metrics: Metrics) -> List<Run> fails InvalidCommand {
+  claim succeeds == group.is_valid()
+
   commands = group.commands
   if commands.first() is some(first) and first.linked_to_previous {
     // The caller may mean a link to the group before, which would break when either one folds.
@@ -27,7 +32,16 @@ pub fn runs_of(group: Group, metrics: Metrics) -> List<Run> fails InvalidCommand
   }
 
   var runs = List<Run>(), start = 0
-  for end in 1..=commands.size {
+  for end in 1..commands.size + 1 {
+    invariant 0 <= start < end and are_linked(commands, start, end)
+    invariant if end > commands.size { start == commands.size }
+    invariant if start < commands.size { not commands[start].linked_to_previous }
+    invariant every to in 1..=start {
+      every from in 0..to {
+        if are_linked(commands, from, to) { share_a_size(commands, from, to) }
+      }
+    }
+
     if end < commands.size and commands[end].linked_to_previous { continue }
     run = run_of(commands[start..end], metrics)
     if run.choices.is_empty() {
@@ -46,6 +60,10 @@ fn has_a_size(command: Command) -> Bool {
 }
 
 fn run_of(commands: [Command], metrics: Metrics) -> Run {
+  claim every size: ButtonSize {
+    result.has(size) == every command in commands { command.has(size) }
+  }
+
   Run {
     command_count: commands.size,
     importance: commands.map(command => command.importance).max() else panic("a run isn't empty"),
@@ -55,6 +73,9 @@ fn run_of(commands: [Command], metrics: Metrics) -> Run {
 
 // A run fills as many columns as it needs. Returns none if one of its commands lacks the size.
 fn choice_at(size: ButtonSize, commands: [Command], metrics: Metrics) -> Choice? {
+  claim (result is not none) == every command in commands { command.has(size) }
+  claim if result is some(choice) { choice.size == size }
+
   per_column = metrics.rows / metrics.rows_taken(size)
   var width = -metrics.column_gap
   for column in commands.chunks(per_column) {
@@ -64,4 +85,8 @@ fn choice_at(size: ButtonSize, commands: [Command], metrics: Metrics) -> Choice?
   }
 
   Choice { size, width }
+}
+
+pub spec fn Run.has(self, size: ButtonSize) -> Bool {
+  any choice in @choices { choice.size == size }
 }
