@@ -10,7 +10,7 @@ import ./src/description
 import ./src/layout { are_in_a_row, has_form, height_needed, place }
 import ./src/reductions {
   always_narrows, full_width_of, groups_width, reductions_of, rung_after, stays_on,
-  more_groups_are_wider, one_more,
+  more_groups_are_wider, one_more, reaches_the_ends,
 }
 
 pub type Length = description.Length
@@ -50,6 +50,7 @@ pub type Bar {
     ladder.is_sound(@metrics) and @height >= height_needed(ladder.group, @metrics)
   }
   claim always_narrows(@full_width, @reductions) and stays_on(@ladders, @reductions)
+  claim reaches_the_ends(@ladders, @reductions)
   claim @full_width == width_with_gaps(@ladders, [], @metrics)
   claim every at, reduction in @reductions {
     reduction.width == width_with_gaps(@ladders, @reductions[..at + 1], @metrics)
@@ -88,6 +89,11 @@ pub fn Bar.layout(self, available_width: Int) -> Layout {
   // The width that the sequence promises is the one that the rectangles really take.
   claim result.width == @width_after(made.size)
   claim result.width == if result.groups.last() is some(last) { last.bounds.right() } else { 0 }
+
+  // Before the bar overflows, every group is as narrow as folding can make it.
+  claim if available_width <= @min_width() {
+    every at, placed in result.groups { placed.shown_width() <= @groups()[at].menu_width }
+  }
 
   claim every at, placed in result.groups {
     @ladders[at].arrangements.get(rung_after(made, at)) is some(reached)

@@ -35,6 +35,7 @@ pub fn Ladder.new(take group: Group, metrics: Metrics) -> Ladder fails InvalidCo
 fn arrangements_of(group: Group, metrics: Metrics) -> List<Arrangement> {
   claim succeeds == group.is_valid()
   claim if succeeds { result.size > 0 and is_ladder(result, group, metrics) }
+  claim if succeeds { ends_narrow(result, group, metrics) }
 
   runs = runs_of(group, metrics)
   var ranges =
@@ -95,6 +96,7 @@ fn add_if_narrower(
   proved require is_ladder(found, group, metrics) and may_follow(found, form, group, metrics)
   claim found.size > 0 and is_ladder(found, group, metrics)
   claim may_follow(found, old form, group, metrics)
+  claim if old form is :folded { ends_narrow(found, group, metrics) }
 
   width = 2 * metrics.group_padding + match form {
     :open(open) => max(open.columns.width, shown_caption_width(open, group))
@@ -128,7 +130,9 @@ fn permits_in_turn(runs: [Run]) -> List<Permit> {
 }
 
 pub spec fn Ladder.is_sound(self, metrics: Metrics) -> Bool {
-  @arrangements.size > 0 and is_ladder(@arrangements, @group, metrics)
+  @arrangements.size > 0
+    and is_ladder(@arrangements, @group, metrics)
+    and ends_narrow(@arrangements, @group, metrics)
 }
 
 pub spec fn Ladder.width_at(self, rung: Int) -> Int {
@@ -148,6 +152,10 @@ spec fn is_ladder(arrangements: [Arrangement], group: Group, metrics: Metrics) -
           and later.form.is_no_larger_than(arrangements[earlier].form)
       }
     }
+}
+
+spec fn ends_narrow(arrangements: [Arrangement], group: Group, metrics: Metrics) -> Bool {
+  arrangements.last() is some(last) and last.width <= group.menu_width + 2 * metrics.group_padding
 }
 
 spec fn may_follow(found: [Arrangement], form: Form, group: Group, metrics: Metrics) -> Bool {

@@ -18,6 +18,7 @@ pub fn full_width_of(ladders: [Ladder], metrics: Metrics) -> Int {
 pub fn reductions_of(ladders: [Ladder], full_width: Int) -> List<Reduction> {
   proved require every ladder in ladders { ladder.arrangements.size > 0 and ladder.narrows() }
   claim always_narrows(full_width, result) and stays_on(ladders, result)
+  claim reaches_the_ends(ladders, result)
   claim every at, reduction in result {
     full_width - reduction.width
       == groups_width(ladders, ladders.size, [])
@@ -25,7 +26,9 @@ pub fn reductions_of(ladders: [Ladder], full_width: Int) -> List<Reduction> {
   }
 
   var reductions = List<Reduction>(), rungs = List.filled(ladders.size, 0), width = full_width
-  for group in groups_in_turn(ladders) {
+  order = groups_in_turn(ladders)
+  for done, group in order {
+    invariant every at, rung in rungs { rung == order[..done].count_of(at) }
     invariant every at, rung in rungs { rung == rung_after(reductions, at) }
     invariant width == (reductions.last()?.width else full_width)
 
@@ -44,9 +47,33 @@ pub fn reductions_of(ladders: [Ladder], full_width: Int) -> List<Reduction> {
 // Lists a group's position once for each step down its ladder. Among equals, the group on the right
 // goes first.
 fn groups_in_turn(ladders: [Ladder]) -> List<Int> {
+  proved require every ladder in ladders { ladder.arrangements.size > 0 }
+  claim every group in result { 0 <= group < ladders.size }
+  claim every at, ladder in ladders { result.count_of(at) == ladder.arrangements.size - 1 }
+
   var steps = List<(Turn, Int)>()
   for group, ladder in reverse ladders {
-    for arrangement in ladder.arrangements[1..] { steps.push((arrangement.turn, group)) }
+    invariant every step in steps { group <= step.1 < ladders.size }
+    invariant every at in 0..ladders.size {
+      steps.count(step => step.1 == at)
+        == if at < group { 0 } else { ladders[at].arrangements.size - 1 }
+    }
+
+    for done, arrangement in ladder.arrangements[1..] {
+      invariant every step in steps { group <= step.1 < ladders.size }
+      invariant every at in 0..ladders.size {
+        steps.count(step => step.1 == at)
+          == if at < group {
+            0
+          } else if at == group {
+            done
+          } else {
+            ladders[at].arrangements.size - 1
+          }
+      }
+
+      steps.push((arrangement.turn, group))
+    }
   }
 
   steps.sort_by(((turn, _)) => turn)
@@ -70,6 +97,11 @@ pub spec fn always_narrows(full_width: Int, reductions: [Reduction]) -> Bool {
 pub spec fn stays_on(ladders: [Ladder], reductions: [Reduction]) -> Bool {
   (every reduction in reductions { 0 <= reduction.group < ladders.size })
     and every at, ladder in ladders { rung_after(reductions, at) < ladder.arrangements.size }
+}
+
+// Together the reductions take every group to the end of its ladder.
+pub spec fn reaches_the_ends(ladders: [Ladder], reductions: [Reduction]) -> Bool {
+  every at, ladder in ladders { rung_after(reductions, at) == ladder.arrangements.size - 1 }
 }
 
 // The position that a group has reached on its ladder, once these reductions are made.
