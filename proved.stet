@@ -1,12 +1,23 @@
 // Rules that compare several calls, or follow from a call's claims. This file is only here for its
 // proofs.
-import ./ribbon { Bar, Button, Content }
+import ./ribbon { Bar, Button, Content, Group, Metrics, PlacedGroup }
 
 pub proof fn narrowing_never_enlarges(bar: Bar, wide: Int, narrow: Int) {
   require narrow <= wide
   claim bar.layout(narrow).width <= bar.layout(wide).width
   claim every at, group in bar.layout(narrow).groups {
     not has_grown(bar.layout(wide).groups[at].content, group.content)
+  } by {
+    bar.groups_only_shrink(bar.reductions_needed(wide), bar.reductions_needed(narrow), at)
+  }
+}
+
+pub proof fn captions_never_come_back(bar: Bar, wide: Int, narrow: Int) {
+  require narrow <= wide
+  claim every at, group in bar.layout(narrow).groups {
+    if bar.layout(wide).groups[at].caption is none { group.caption is none }
+  } by {
+    bar.groups_only_shrink(bar.reductions_needed(wide), bar.reductions_needed(narrow), at)
   }
 }
 
@@ -58,8 +69,17 @@ pub proof fn wastes_no_room(bar: Bar, available_width: Int, other_width: Int) {
 }
 
 pub proof fn columns_are_short(bar: Bar, available_width: Int) {
-  claim every group in bar.layout(available_width).groups {
-    if group.content is :buttons(buttons) { has_short_columns(buttons, bar.given_metrics().rows) }
+  claim every at, placed in bar.layout(available_width).groups {
+    if placed.content is :buttons(buttons) { has_short_columns(buttons, bar.given_metrics().rows) }
+  } by {
+    tidy_columns_are_short(placed, bar.groups()[at], bar.given_metrics())
+  }
+}
+
+proof fn tidy_columns_are_short(placed: PlacedGroup, group: Group, metrics: Metrics) {
+  require placed.shows(group) and placed.is_tidy(metrics) and placed.bounds.y == 0
+  claim if placed.content is :buttons(buttons) { has_short_columns(buttons, metrics.rows) } by {
+    cases metrics.rows
   }
 }
 

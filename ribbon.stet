@@ -5,7 +5,7 @@
 
 pub module
 
-import ./src/arrangements { Ladder }
+import ./src/arrangements { Arrangement, Ladder }
 import ./src/description
 import ./src/layout { are_in_a_row, has_form, height_needed, place }
 import ./src/reductions {
@@ -90,15 +90,20 @@ pub fn Bar.layout(self, available_width: Int) -> Layout {
   claim result.width == @width_after(made.size)
   claim result.width == if result.groups.last() is some(last) { last.bounds.right() } else { 0 }
 
+  // With enough room, nothing is given up.
+  claim if available_width >= @full_width {
+    every at, placed in result.groups { placed.is_full(@groups()[at]) }
+  }
+
   // Before the bar overflows, every group is as narrow as folding can make it.
   claim if available_width <= @min_width() {
     every at, placed in result.groups { placed.shown_width() <= @groups()[at].menu_width }
   }
 
   claim every at, placed in result.groups {
-    @ladders[at].arrangements.get(rung_after(made, at)) is some(reached)
+    @reached(made.size, at) is some(reached)
       and has_form(placed, reached.form)
-      and placed.bounds.width == @group_width_after(made.size, at)
+      and placed.bounds.width == reached.width
   }
 
   count = @reductions_needed(available_width)
@@ -149,18 +154,27 @@ pub spec fn Bar.groups(self) -> [Group] { @ladders.map(ladder => ladder.group) }
 // The metrics that the bar was made with.
 pub spec fn Bar.given_metrics(self) -> Metrics { @metrics }
 
-// A group's width, with its padding, after the first few reductions.
-internal spec fn Bar.group_width_after(self, count: Int, group: Int) -> Int {
-  ladder = @ladders.get(group) else return 0
-  ladder.width_at(rung_after(@reductions.first_items(count), group))
+// The arrangement that a group is in after the first few reductions.
+internal spec fn Bar.reached(self, count: Int, group: Int) -> Arrangement? {
+  (try @ladders.get(group)).arrangements.get(rung_after(@reductions.first_items(count), group))
+}
+
+internal proof fn Bar.groups_only_shrink(self, few: Int, many: Int, group: Int) {
+  require 0 <= few <= many <= @reductions.size and 0 <= group < @groups().size
+  claim @reached(few, group) is some(wide)
+    and @reached(many, group) is some(narrow)
+    and narrow.form.is_no_larger_than(wide.form)
+
+  prove rung_after(@reductions[..few], group)
+    <= rung_after(@reductions[..many], group)
+    <= rung_after(@reductions, group)
 }
 
 internal proof fn Bar.saving_is_its_groups(self, at: Int) {
   require 0 <= at < @reductions.size
-
-  spec group = @reductions[at].group
-  claim @group_width_after(at, group) - @group_width_after(at + 1, group)
-    == @width_after(at) - @width_after(at + 1)
+  claim @reached(at, @reductions[at].group) is some(wide)
+    and @reached(at + 1, @reductions[at].group) is some(narrow)
+    and wide.width - narrow.width == @width_after(at) - @width_after(at + 1)
 
   one_more(@ladders, @ladders.size, @reductions[..at], @reductions[at])
   prove @reductions[..at + 1] == @reductions[..at] + [@reductions[at]]

@@ -2,9 +2,9 @@
 //
 // The runs are permitted to shrink, one size at a time and the least important first. A run
 // doesn't shrink until that saves width, which may have to wait until its neighbors may too.
-import ./columns { Columns, columns_of, run_at }
-import ./description { ButtonSize, Group, InvalidCommand, Metrics }
-import ./runs { Run, runs_of }
+import ./columns { Columns, columns_of }
+import ./description { ButtonSize, Group, InvalidCommand, Metrics, can_take }
+import ./runs { Run, run_at, runs_of }
 import ./stacking { SizeRange, narrowest }
 
 pub data Open { columns: Columns, has_caption: Bool }
@@ -35,7 +35,9 @@ pub fn Ladder.new(take group: Group, metrics: Metrics) -> Ladder fails InvalidCo
 fn arrangements_of(group: Group, metrics: Metrics) -> List<Arrangement> {
   claim succeeds == group.is_valid()
   claim if succeeds { result.size > 0 and is_ladder(result, group, metrics) }
-  claim if succeeds { ends_narrow(result, group, metrics) }
+  claim if succeeds {
+    result[0].form.is_full(group) and ends_narrow(result, group, metrics)
+  }
 
   runs = runs_of(group, metrics)
   var ranges =
@@ -50,6 +52,7 @@ fn arrangements_of(group: Group, metrics: Metrics) -> List<Arrangement> {
   add_if_narrower(edit found, :open(open), Turn { stage: opening_stage }, group, metrics)
   for permit in permits_in_turn(runs) {
     invariant found.size > 0 and is_ladder(found, group, metrics)
+    invariant found[0].form.is_full(group)
     invariant may_follow(found, :open(open), group, metrics)
     invariant every at, slot in open.columns.slots {
       ranges.get(run_at(group.commands, at)) is some(range) and range.largest.rank <= slot.size.rank
@@ -96,6 +99,7 @@ fn add_if_narrower(
   proved require is_ladder(found, group, metrics) and may_follow(found, form, group, metrics)
   claim found.size > 0 and is_ladder(found, group, metrics)
   claim may_follow(found, old form, group, metrics)
+  claim identical(found[0].form, (old found).first()?.form else old form)
   claim if old form is :folded { ends_narrow(found, group, metrics) }
 
   width = 2 * metrics.group_padding + match form {
@@ -132,6 +136,7 @@ fn permits_in_turn(runs: [Run]) -> List<Permit> {
 pub spec fn Ladder.is_sound(self, metrics: Metrics) -> Bool {
   @arrangements.size > 0
     and is_ladder(@arrangements, @group, metrics)
+    and @arrangements[0].form.is_full(@group)
     and ends_narrow(@arrangements, @group, metrics)
 }
 
@@ -143,7 +148,7 @@ pub spec fn Ladder.narrows(self) -> Bool {
   every rung in 1..@arrangements.size { @arrangements[rung].width < @arrangements[rung - 1].width }
 }
 
-// Each arrangement is narrower than those before it, and has no command that's larger.
+// Each arrangement is narrower than those before it, with no larger command and no new caption.
 spec fn is_ladder(arrangements: [Arrangement], group: Group, metrics: Metrics) -> Bool {
   (every arrangement in arrangements { arrangement.is_sound(group, metrics) })
     and every at, later in arrangements {
@@ -152,6 +157,16 @@ spec fn is_ladder(arrangements: [Arrangement], group: Group, metrics: Metrics) -
           and later.form.is_no_larger_than(arrangements[earlier].form)
       }
     }
+}
+
+// It shows any caption, and each command at the largest size that it can take.
+pub spec fn Form.is_full(self, group: Group) -> Bool {
+  :open(open) = self else return false
+  open.has_caption == (group.caption_width is not none) and every at, slot in open.columns.slots {
+    every size: ButtonSize {
+      if can_take(size, group.commands, at) { size.rank <= slot.size.rank }
+    }
+  }
 }
 
 spec fn ends_narrow(arrangements: [Arrangement], group: Group, metrics: Metrics) -> Bool {
@@ -173,7 +188,8 @@ pub spec fn Arrangement.is_sound(self, group: Group, metrics: Metrics) -> Bool {
 
 spec fn Form.is_sound(self, group: Group, metrics: Metrics) -> Bool {
   :open(open) = self else return true
-  open.columns.suits(group.commands)
+  (if open.has_caption { group.caption_width is not none })
+    and open.columns.suits(group.commands)
     and open.columns.is_tidy(metrics)
     and open.columns.is_packed(metrics)
 }
@@ -181,7 +197,9 @@ spec fn Form.is_sound(self, group: Group, metrics: Metrics) -> Bool {
 pub spec fn Form.is_no_larger_than(self, other: Form) -> Bool {
   :open(narrow) = self else return true
   :open(wide) = other else return false
-  narrow.columns.slots.size == wide.columns.slots.size and every at, slot in narrow.columns.slots {
-    slot.size.rank <= wide.columns.slots[at].size.rank
-  }
+  (if narrow.has_caption { wide.has_caption })
+    and narrow.columns.slots.size == wide.columns.slots.size
+    and every at, slot in narrow.columns.slots {
+      slot.size.rank <= wide.columns.slots[at].size.rank
+    }
 }

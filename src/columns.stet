@@ -1,5 +1,6 @@
 // Turns the picks for a group's runs into a place for each of its buttons.
 import ./description { ButtonSize, Command, Metrics, PositiveLength }
+import ./runs { run_at }
 import ./stacking { Pick }
 
 // A button's place. x is from the left of the first column, and the top row is 0.
@@ -51,15 +52,6 @@ pub fn columns_of(commands: [Command], picks: [Pick], metrics: Metrics) -> Colum
   }
 
   Columns { slots, width }
-}
-
-// The position of the run that has the command at this position.
-pub spec fn run_at(commands: [Command], at: Int) -> Int {
-  if 0 <= at < commands.size {
-    commands[..at + 1].count(command => not command.linked_to_previous) - 1
-  } else {
-    -1
-  }
 }
 
 // Each command has a slot in one of its own sizes, and linked commands have the same size.

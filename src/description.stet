@@ -61,6 +61,13 @@ pub spec fn Group.is_valid(self) -> Bool {
     }
 }
 
+// The command at this position has the size, and so does every command that it's linked with.
+pub spec fn can_take(size: ButtonSize, commands: [Command], at: Int) -> Bool {
+  every other, command in commands {
+    if are_linked(commands, min(at, other), max(at, other) + 1) { command.has(size) }
+  }
+}
+
 pub spec fn are_linked(commands: [Command], start: Int, end: Int) -> Bool {
   every at, command in commands {
     if start < at < end { command.linked_to_previous }

@@ -1,7 +1,7 @@
 // What the caller draws: a rectangle for each part of the bar, and the contents of each menu.
 import ./arrangements { Arrangement, Form }
 import ./columns { Columns, Slot, width_of }
-import ./description { ButtonSize, Command, Group, Metrics }
+import ./description { ButtonSize, Command, Group, Metrics, can_take }
 
 // x and y are from the bar's top left corner.
 pub data Rect { x: Int, y: Int, width: Int, height: Int }
@@ -144,6 +144,15 @@ pub spec fn PlacedGroup.is_tidy(self, metrics: Metrics) -> Bool {
     }
 }
 
+// It's open, with any caption that it has, and no button could be in a larger size.
+pub spec fn PlacedGroup.is_full(self, group: Group) -> Bool {
+  :buttons(buttons) = @content else return false
+  (@caption is none) == (group.caption_width is none) and every at, button in buttons {
+    (if can_take(:large, group.commands, at) { button.size is :large })
+      and if can_take(:medium, group.commands, at) { button.size is not :small }
+  }
+}
+
 // The group is just as wide as what it shows and its padding, and its buttons are packed.
 pub spec fn PlacedGroup.has_no_slack(self, metrics: Metrics) -> Bool {
   @bounds.width == @shown_width() + 2 * metrics.group_padding
@@ -187,6 +196,7 @@ proof fn spans_agree(buttons: [Button], slots: [Slot], count: Int, left: Int, me
 pub spec fn has_form(placed: PlacedGroup, form: Form) -> Bool {
   :buttons(buttons) = placed.content else return form is :folded
   form is :open(open)
+    and open.has_caption == (placed.caption is not none)
     and buttons.size == open.columns.slots.size
     and every at, button in buttons { button.size == open.columns.slots[at].size }
 }
