@@ -59,6 +59,7 @@ pub type Bar {
 // Works out every reduction. This takes time and memory that grow with the square of a group's
 // size.
 pub fn Bar.new(groups: [Group], metrics: Metrics = Metrics {}) -> Bar fails InvalidCommand {
+  require groups.sum(group => group.commands.size + 1) <= description.max_items
   claim succeeds == every group in groups { group.is_valid() }
   claim if succeeds {
     result.groups() == groups and result.given_metrics() == metrics

@@ -3,7 +3,7 @@
 // The runs are permitted to shrink, one size at a time and the least important first. A run
 // doesn't shrink until that saves width, which may have to wait until its neighbors may too.
 import ./columns { Columns, columns_of }
-import ./description { ButtonSize, Group, InvalidCommand, Metrics, can_take }
+import ./description { ButtonSize, Group, InvalidCommand, Metrics, can_take, max_items }
 import ./runs { Run, run_at, runs_of }
 import ./stacking { SizeRange, narrowest }
 
@@ -26,6 +26,7 @@ pub data Arrangement { form: Form, width: Int, turn: Turn }
 pub type Ladder { pub readonly group: Group, pub readonly arrangements: List<Arrangement> }
 
 pub fn Ladder.new(take group: Group, metrics: Metrics) -> Ladder fails InvalidCommand {
+  proved require group.commands.size <= max_items
   claim succeeds == (old group).is_valid()
   claim if succeeds { result.group == old group and result.is_sound(metrics) }
 
@@ -33,6 +34,7 @@ pub fn Ladder.new(take group: Group, metrics: Metrics) -> Ladder fails InvalidCo
 }
 
 fn arrangements_of(group: Group, metrics: Metrics) -> List<Arrangement> {
+  proved require group.commands.size <= max_items
   claim succeeds == group.is_valid()
   claim if succeeds { result.size > 0 and is_ladder(result, group, metrics) }
   claim if succeeds {

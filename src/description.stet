@@ -1,10 +1,16 @@
 // What the caller says about a toolbar. The package draws and measures nothing, so every length is
 // the caller's, in any one unit, such as pixels or terminal cells.
 
-// A length fits in 32 bits, as a screen coordinate does, so that no sum of them overflows an Int.
+// A length fits in 32 bits, as a screen coordinate does.
 pub type Length = Int where 0 <= it <= 0x7fff_ffff
 pub type PositiveLength = Int where 1 <= it <= 0x7fff_ffff
 pub type RowCount = Int where 1 <= it <= 3
+
+// A bar with no more groups and commands than this is too short for its width to overflow an Int.
+pub const max_items = 1_000_000_000
+
+// The most that one command adds to a width, with its gap.
+pub const max_step = 1 << 32
 
 // A large button is as tall as all the rows together. The others take one row, and a small one has
 // no label. A larger size has a higher rank, though it may well be narrower.
@@ -50,14 +56,13 @@ pub data Group {
   caption_width: Length? = none,
 }
 
-// Its first command isn't linked, and any commands that are linked together have a size in common.
-// That includes a command on its own.
+// Its first command isn't linked, and each command has a size that it can take.
 pub spec fn Group.is_valid(self) -> Bool {
   (if @commands.first() is some(first) { not first.linked_to_previous })
-    and every end in 1..=@commands.size {
-      every start in 0..end {
-        if are_linked(@commands, start, end) { share_a_size(@commands, start, end) }
-      }
+    and every at in 0..@commands.size {
+      can_take(:large, @commands, at)
+        or can_take(:medium, @commands, at)
+        or can_take(:small, @commands, at)
     }
 }
 
@@ -71,18 +76,6 @@ pub spec fn can_take(size: ButtonSize, commands: [Command], at: Int) -> Bool {
 pub spec fn are_linked(commands: [Command], start: Int, end: Int) -> Bool {
   every at, command in commands {
     if start < at < end { command.linked_to_previous }
-  }
-}
-
-pub spec fn share_a_size(commands: [Command], start: Int, end: Int) -> Bool {
-  all_have(:large, commands, start, end)
-    or all_have(:medium, commands, start, end)
-    or all_have(:small, commands, start, end)
-}
-
-pub spec fn all_have(size: ButtonSize, commands: [Command], start: Int, end: Int) -> Bool {
-  every at, command in commands {
-    if start <= at < end { command.has(size) }
   }
 }
 

@@ -1,8 +1,8 @@
 // Divides a group into runs. A run is a lone command, or neighbors that are linked. Sizes are only
 // ever chosen for whole runs, which is what keeps linked commands alike.
 import ./description {
-  ButtonSize, Command, Group, InvalidCommand, Metrics, all_have, are_linked, can_take,
-  largest_first, share_a_size,
+  ButtonSize, Command, Group, InvalidCommand, Metrics, are_linked, can_take, largest_first,
+  max_items, max_step,
 }
 
 // A size that every command in a run has, and the width that the run takes at that size.
@@ -19,6 +19,8 @@ pub data Run {
 }
 
 pub fn runs_of(group: Group, metrics: Metrics) -> List<Run> fails InvalidCommand {
+  proved require group.commands.size <= max_items
+  claim never panics
   claim succeeds == group.is_valid()
   claim if succeeds { divide(result, group.commands) }
 
@@ -35,6 +37,7 @@ pub fn runs_of(group: Group, metrics: Metrics) -> List<Run> fails InvalidCommand
   var runs = List<Run>(), start = 0
   for end in 1..commands.size + 1 {
     invariant 0 <= start < end and are_linked(commands, start, end)
+    invariant command_count_of(runs) == start
     invariant runs.size == run_at(commands, start - 1) + 1
     invariant every at in start..end {
       if at < commands.size { run_at(commands, at) == runs.size }
@@ -44,14 +47,10 @@ pub fn runs_of(group: Group, metrics: Metrics) -> List<Run> fails InvalidCommand
     invariant every at in 0..start { is_covered(runs, commands, at) }
     invariant if end > commands.size { start == commands.size }
     invariant if start < commands.size { not commands[start].linked_to_previous }
-    invariant every to in 1..=start {
-      every from in 0..to {
-        if are_linked(commands, from, to) { share_a_size(commands, from, to) }
-      }
-    }
 
     if end < commands.size and commands[end].linked_to_previous { continue }
     run = run_of(commands[start..end], metrics)
+    proof covers_its_commands(run, commands, start, end)
     if run.choices.is_empty() {
       fail InvalidCommand { group: group.id, command: commands[start].id, reason: :no_shared_size }
     }
@@ -68,29 +67,37 @@ fn has_a_size(command: Command) -> Bool {
 }
 
 fn run_of(commands: [Command], metrics: Metrics) -> Run {
+  proved require 0 < commands.size <= max_items
+  claim never panics
+  claim result.command_count == commands.size
   claim result.choices.is_empty() or result.is_sound()
   claim every size: ButtonSize {
     result.has(size) == every command in commands { command.has(size) }
   }
 
-  Run {
-    command_count: commands.size,
-    importance: commands.map(command => command.importance).max() else panic("a run isn't empty"),
-    choices: largest_first.filter_map(size => choice_at(size, commands, metrics)),
+  var choices = List<Choice>()
+  for size in largest_first {
+    if choice_at(size, commands, metrics) is some(choice) { choices.push(choice) }
   }
+
+  importance = commands.map(command => command.importance).max() else panic("a run isn't empty")
+  Run { command_count: commands.size, importance, choices }
 }
 
 // A run fills as many columns as it needs. Returns none if one of its commands lacks the size.
 fn choice_at(size: ButtonSize, commands: [Command], metrics: Metrics) -> Choice? {
+  proved require 0 < commands.size <= max_items
+  claim never panics
   claim (result is not none) == every command in commands { command.has(size) }
-  claim if result is some(choice) { choice.size == size }
+  claim if result is some(choice) { choice.size == size and choice.suits(commands.size) }
 
   per_column = metrics.rows / metrics.rows_taken(size)
-  var width = -metrics.column_gap
-  for column in commands.chunks(per_column) {
-    var widest = 0
-    for command in column { widest = max(widest, try command.width_at(size)) }
-    width += metrics.column_gap + widest
+  var x = 0, width = 0
+  for done, command in commands {
+    invariant 0 <= x <= width <= done * max_step
+
+    if done > 0 and done % per_column == 0 { x = width + metrics.column_gap }
+    width = max(width, x + try command.width_at(size))
   }
 
   Choice { size, width }
@@ -112,6 +119,7 @@ pub spec fn run_at(commands: [Command], at: Int) -> Int {
 // Each command is in one of the runs, which has the sizes that all of its commands have.
 pub spec fn divide(runs: [Run], commands: [Command]) -> Bool {
   runs.size == run_at(commands, commands.size - 1) + 1
+    and command_count_of(runs) == commands.size
     and (every run in runs { run.is_sound() })
     and every at in 0..commands.size { is_covered(runs, commands, at) }
 }
@@ -122,7 +130,27 @@ spec fn is_covered(runs: [Run], commands: [Command], at: Int) -> Bool {
 }
 
 pub spec fn Run.is_sound(self) -> Bool {
-  @choices.size > 0 and every at, choice in @choices {
-    every earlier in 0..at { choice.size.rank < @choices[earlier].size.rank }
+  @command_count > 0
+    and (every choice in @choices { choice.suits(@command_count) })
+    and @choices.size > 0
+    and every at, choice in @choices {
+      every earlier in 0..at { choice.size.rank < @choices[earlier].size.rank }
+    }
+}
+
+spec fn Choice.suits(self, command_count: Int) -> Bool { 0 <= @width <= command_count * max_step }
+
+pub spec fn command_count_of(runs: [Run]) -> Int { runs.sum(run => run.command_count) }
+
+proof fn covers_its_commands(run: Run, commands: [Command], start: Int, end: Int) {
+  require 0 <= start < end <= commands.size and are_linked(commands, start, end)
+  require not commands[start].linked_to_previous
+  require end == commands.size or not commands[end].linked_to_previous
+  require every size: ButtonSize {
+    run.has(size) == every command in commands[start..end] { command.has(size) }
+  }
+
+  claim every at in start..end {
+    every size: ButtonSize { run.has(size) == can_take(size, commands, at) }
   }
 }
