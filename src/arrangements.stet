@@ -5,7 +5,7 @@
 import ./columns { Columns, columns_of }
 import ./description { ButtonSize, Group, InvalidCommand, Metrics, can_take, max_items }
 import ./runs { Run, run_at, runs_of }
-import ./stacking { SizeRange, narrowest }
+import ./stacking { SizeRange, can_be_stacked, narrowest }
 
 pub data Open { columns: Columns, has_caption: Bool }
 pub type Form = open(Open) | folded
@@ -52,7 +52,13 @@ fn arrangements_of(group: Group, metrics: Metrics) -> List<Arrangement> {
 
   var found = List<Arrangement>()
   add_if_narrower(edit found, :open(open), Turn { stage: opening_stage }, group, metrics)
-  for permit in permits_in_turn(runs) {
+  permits = permits_in_turn(runs)
+  for done, permit in permits {
+    invariant can_be_stacked(runs, ranges)
+    invariant every at in done..permits.size {
+      permits[at].size.rank <= ranges[permits[at].run].smallest.rank
+    }
+
     invariant found.size > 0 and is_ladder(found, group, metrics)
     invariant found[0].form.is_full(group)
     invariant may_follow(found, :open(open), group, metrics)
@@ -122,6 +128,15 @@ data Permit { run: Int, size: ButtonSize, turn: Turn }
 
 // Among equals, the run on the right goes first.
 fn permits_in_turn(runs: [Run]) -> List<Permit> {
+  proved require every run in runs { run.is_sound() }
+  claim never panics
+  claim every permit in result { permit.is_for(runs) }
+  claim every at, permit in result {
+    every earlier in 0..at {
+      if result[earlier].run == permit.run { permit.size.rank <= result[earlier].size.rank }
+    }
+  }
+
   var permits = List<Permit>()
   for at, run in reverse runs {
     for choice in run.choices[1..] {
@@ -133,6 +148,16 @@ fn permits_in_turn(runs: [Run]) -> List<Permit> {
 
   permits.sort_by(permit => permit.turn)
   permits
+}
+
+// It names one of the runs, and a size of that run's other than the largest.
+spec fn Permit.is_for(self, runs: [Run]) -> Bool {
+  runs.get(@run) is some(run)
+    and run.choices.size > 0
+    and run.has(@size)
+    and @size.rank < run.choices[0].size.rank
+    and @turn
+      == Turn { stage: shrinking_stage, importance: run.importance, removes_label: @size is :small }
 }
 
 pub spec fn Ladder.is_sound(self, metrics: Metrics) -> Bool {

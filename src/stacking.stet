@@ -3,8 +3,8 @@
 // Sizes and column breaks have to be chosen together. A medium button is usually wider than a large
 // one, so it only saves width if it shares a column, and removing a label only saves width if
 // nothing else in its column is as wide.
-import ./description { ButtonSize, Metrics }
-import ./runs { Choice, Run }
+import ./description { ButtonSize, Metrics, max_items, max_step }
+import ./runs { Choice, Run, command_count_of }
 
 // The sizes that a run may take for now.
 pub data SizeRange { largest: ButtonSize, smallest: ButtonSize }
@@ -25,14 +25,19 @@ Cost is Ordered
 // is, and what the whole stacking costs. A run that needs several columns counts as one here.
 data Plan { end: Int, column_width: Int, cost: Cost }
 
-// Returns a pick for each run. Each range has to include one of its run's choices.
+// Returns a pick for each run.
 pub fn narrowest(runs: [Run], ranges: [SizeRange], metrics: Metrics) -> List<Pick> {
+  proved require can_be_stacked(runs, ranges)
+  claim never panics
   claim result.size == runs.size
-  claim every at, pick in result { at < ranges.size and ranges[at].has(pick.size) }
+  claim every at, pick in result { ranges[at].has(pick.size) and runs[at].has(pick.size) }
 
   plans = best_plans(runs, ranges, metrics)
   var picks = List<Pick>(), start = 0
   for at, run in runs {
+    invariant 0 <= start <= at and start < runs.size + 1 and at <= plans[start].end
+    invariant if runs.size > 0 { start < runs.size }
+
     if at == plans[start].end { start = at }
     plan = plans[start]
     size = largest_within(plan.column_width, run, ranges[at], is_alone: plan.end == start + 1)
@@ -44,10 +49,36 @@ pub fn narrowest(runs: [Run], ranges: [SizeRange], metrics: Metrics) -> List<Pic
 
 // Works from the right, so that each possible first column is followed by a plan that's known.
 fn best_plans(runs: [Run], ranges: [SizeRange], metrics: Metrics) -> List<Plan> {
+  proved require can_be_stacked(runs, ranges)
+  claim never panics
+  claim result.size == runs.size + 1 and result[runs.size].end == runs.size
+  claim every start in 0..runs.size { result[start].holds(start, runs, ranges) }
+
   var plans = List.filled(runs.size + 1, Plan { end: runs.size, column_width: 0, cost: Cost {} })
   for start in reverse 0..runs.size {
+    invariant plans.size == runs.size + 1 and plans[runs.size].end == runs.size
+    invariant every at in start..runs.size { plans[at].holds(at, runs, ranges) }
+    invariant every at in start..runs.size + 1 {
+      plans[at].cost.suits(command_count_of(runs[at..]), 2)
+    }
+
     var rows_used = 0
-    for end in start + 1..=runs.size {
+    for end in start + 1..runs.size + 1 {
+      invariant plans.size == runs.size + 1 and plans[runs.size].end == runs.size
+      invariant every at in start + 1..runs.size { plans[at].holds(at, runs, ranges) }
+      invariant every at in start + 1..runs.size + 1 {
+        plans[at].cost.suits(command_count_of(runs[at..]), 2)
+      }
+
+      invariant rows_used == command_count_of(runs[start..end - 1])
+      invariant if end > start + 1 {
+        plans[start].holds(start, runs, ranges)
+          and plans[start].cost.suits(command_count_of(runs[start..]), 2)
+      }
+
+      prove command_count_of(runs[start..])
+        == command_count_of(runs[start..end]) + command_count_of(runs[end..])
+      prove command_count_of(runs[start..]) <= max_items
       is_alone = end == start + 1
       rows_used += runs[end - 1].command_count
       if not is_alone and rows_used > metrics.rows { break }
@@ -71,16 +102,37 @@ fn best_plans(runs: [Run], ranges: [SizeRange], metrics: Metrics) -> List<Plan> 
 
 // Returns none if the runs can't share a column, because one of them has to be large.
 fn column_cost(runs: [Run], ranges: [SizeRange]) -> Cost? {
+  proved require can_be_stacked(runs, ranges)
+  claim never panics
+  claim if runs.size == 1 { result is not none }
+  claim if result is some(cost) {
+    cost.suits(command_count_of(runs), 1)
+      and every at, run in runs { fits(run, cost.width, ranges[at], runs.size == 1) }
+  }
+
   is_alone = runs.size == 1
   var cost = Cost {}
   for at, run in runs {
+    invariant cost.sizes_lost == 0 and cost.importance_lost == 0
+    invariant 0 <= cost.width <= command_count_of(runs[..at]) * max_step
+    invariant every done in 0..at { fits(runs[done], cost.width, ranges[done], is_alone) }
+
     cost.width = max(cost.width, try least_width(run, ranges[at], is_alone))
   }
 
+  spec width = cost.width
   for at, run in runs {
+    invariant cost.width == width
+    invariant 0 <= cost.sizes_lost <= 2 * command_count_of(runs[..at])
+    invariant -(cost.sizes_lost << 63) <= cost.importance_lost <= cost.sizes_lost << 63
+
+    prove command_count_of(runs[..at + 1]) <= max_items
     size = largest_within(cost.width, run, ranges[at], is_alone)
     lost = (ranges[at].largest.rank - size.rank) * run.command_count
+    prove 0 <= lost <= 2 * run.command_count
+    prove -(lost << 63) <= run.importance * lost <= lost << 63
     cost.sizes_lost += lost
+    prove cost.sizes_lost <= 2 * max_items
     cost.importance_lost += i128(run.importance) * lost
   }
 
@@ -88,6 +140,13 @@ fn column_cost(runs: [Run], ranges: [SizeRange]) -> Cost? {
 }
 
 fn least_width(run: Run, range: SizeRange, is_alone: Bool) -> Int? {
+  claim (result is not none) == any choice in run.choices { is_allowed(choice, range, is_alone) }
+  claim if result is some(width) {
+    any choice in run.choices {
+      is_allowed(choice, range, is_alone) and choice.width == width
+    }
+  }
+
   var least: Int? = none
   for choice in run.choices {
     if is_allowed(choice, range, is_alone) { least = min(choice.width, least else choice.width) }
@@ -97,7 +156,9 @@ fn least_width(run: Run, range: SizeRange, is_alone: Bool) -> Int? {
 }
 
 fn largest_within(width: Int, run: Run, range: SizeRange, is_alone: Bool) -> ButtonSize {
-  claim range.has(result)
+  proved require fits(run, width, range, is_alone)
+  claim never panics
+  claim range.has(result) and run.has(result)
 
   for choice in run.choices {
     if is_allowed(choice, range, is_alone) and choice.width <= width { return choice.size }
@@ -108,4 +169,31 @@ fn largest_within(width: Int, run: Run, range: SizeRange, is_alone: Bool) -> But
 
 fn is_allowed(choice: Choice, range: SizeRange, is_alone: Bool) -> Bool {
   range.has(choice.size) and (is_alone or choice.size is not :large)
+}
+
+// Each run has a range, which includes one of its choices.
+pub spec fn can_be_stacked(runs: [Run], ranges: [SizeRange]) -> Bool {
+  ranges.size == runs.size and command_count_of(runs) <= max_items and every at, run in runs {
+    run.is_sound() and any choice in run.choices { ranges[at].has(choice.size) }
+  }
+}
+
+// The plan's first column has at least one run, and is wide enough for each.
+spec fn Plan.holds(self, start: Int, runs: [Run], ranges: [SizeRange]) -> Bool {
+  0 <= start < @end <= runs.size
+    and runs.size == ranges.size
+    and every at in start..@end { fits(runs[at], @column_width, ranges[at], @end == start + 1) }
+}
+
+spec fn fits(run: Run, width: Int, range: SizeRange, is_alone: Bool) -> Bool {
+  any choice in run.choices {
+    is_allowed(choice, range, is_alone) and choice.width <= width
+  }
+}
+
+// It's no more than this many commands could cost, which is far from overflowing.
+spec fn Cost.suits(self, command_count: Int, steps: Int) -> Bool {
+  0 <= @width <= steps * command_count * max_step
+    and 0 <= @sizes_lost <= 2 * command_count
+    and -(@sizes_lost << 63) <= @importance_lost <= @sizes_lost << 63
 }
