@@ -60,6 +60,8 @@ pub type Bar {
 // size.
 pub fn Bar.new(groups: [Group], metrics: Metrics = Metrics {}) -> Bar fails InvalidCommand {
   require groups.sum(group => group.commands.size + 1) <= description.max_items
+  claim never panics
+  claim terminates
   claim succeeds == every group in groups { group.is_valid() }
   claim if succeeds {
     result.groups() == groups and result.given_metrics() == metrics

@@ -3,7 +3,7 @@
 // The runs are permitted to shrink, one size at a time and the least important first. A run
 // doesn't shrink until that saves width, which may have to wait until its neighbors may too.
 import ./columns { Columns, columns_of }
-import ./description { ButtonSize, Group, InvalidCommand, Metrics, can_take, max_items }
+import ./description { ButtonSize, Group, InvalidCommand, Metrics, can_take, max_items, max_step }
 import ./runs { Run, run_at, runs_of }
 import ./stacking { SizeRange, can_be_stacked, narrowest }
 
@@ -27,6 +27,7 @@ pub type Ladder { pub readonly group: Group, pub readonly arrangements: List<Arr
 
 pub fn Ladder.new(take group: Group, metrics: Metrics) -> Ladder fails InvalidCommand {
   proved require group.commands.size <= max_items
+  claim never panics
   claim succeeds == (old group).is_valid()
   claim if succeeds { result.group == old group and result.is_sound(metrics) }
 
@@ -35,6 +36,7 @@ pub fn Ladder.new(take group: Group, metrics: Metrics) -> Ladder fails InvalidCo
 
 fn arrangements_of(group: Group, metrics: Metrics) -> List<Arrangement> {
   proved require group.commands.size <= max_items
+  claim never panics
   claim succeeds == group.is_valid()
   claim if succeeds { result.size > 0 and is_ladder(result, group, metrics) }
   claim if succeeds {
@@ -105,6 +107,8 @@ fn add_if_narrower(
   metrics: Metrics,
 ) {
   proved require is_ladder(found, group, metrics) and may_follow(found, form, group, metrics)
+  proved require group.commands.size <= max_items
+  claim never panics
   claim found.size > 0 and is_ladder(found, group, metrics)
   claim may_follow(found, old form, group, metrics)
   claim identical(found[0].form, (old found).first()?.form else old form)
@@ -172,7 +176,10 @@ pub spec fn Ladder.width_at(self, rung: Int) -> Int {
 }
 
 pub spec fn Ladder.narrows(self) -> Bool {
-  every rung in 1..@arrangements.size { @arrangements[rung].width < @arrangements[rung - 1].width }
+  (every arrangement in @arrangements { arrangement.width >= 0 })
+    and every rung in 1..@arrangements.size {
+      @arrangements[rung].width < @arrangements[rung - 1].width
+    }
 }
 
 // Each arrangement is narrower than those before it, with no larger command and no new caption.
@@ -216,6 +223,7 @@ pub spec fn Arrangement.is_sound(self, group: Group, metrics: Metrics) -> Bool {
 spec fn Form.is_sound(self, group: Group, metrics: Metrics) -> Bool {
   :open(open) = self else return true
   (if open.has_caption { group.caption_width is not none })
+    and open.columns.width <= group.commands.size * max_step
     and open.columns.suits(group.commands)
     and open.columns.is_tidy(metrics)
     and open.columns.is_packed(metrics)

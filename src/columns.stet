@@ -1,5 +1,5 @@
 // Turns the picks for a group's runs into a place for each of its buttons.
-import ./description { ButtonSize, Command, Metrics, PositiveLength }
+import ./description { ButtonSize, Command, Metrics, PositiveLength, max_items, max_step }
 import ./runs { run_at }
 import ./stacking { Pick }
 
@@ -10,6 +10,13 @@ pub data Slot { size: ButtonSize, x: Int, row: Int, width: PositiveLength }
 pub data Columns { slots: List<Slot>, width: Int }
 
 pub fn columns_of(commands: [Command], picks: [Pick], metrics: Metrics) -> Columns {
+  proved require commands.size <= max_items
+  proved require every at, command in commands {
+    picks.get(run_at(commands, at)) is some(pick) and command.has(pick.size)
+  }
+
+  claim never panics
+  claim result.width <= commands.size * max_step
   claim result.suits(commands) and result.is_tidy(metrics) and result.is_packed(metrics)
   claim every at, slot in result.slots {
     picks.get(run_at(commands, at)) is some(pick) and slot.size == pick.size
@@ -18,7 +25,7 @@ pub fn columns_of(commands: [Command], picks: [Pick], metrics: Metrics) -> Colum
   var slots = List<Slot>(), runs_begun = 0, x = 0, row = 0, width = 0
   for done, command in commands {
     invariant slots.size == done and runs_begun == run_at(commands, done - 1) + 1
-    invariant 0 <= x <= width and row >= 0
+    invariant 0 <= x <= width <= done * max_step and 0 <= row <= metrics.rows
     invariant if done > 0 {
       runs_begun > 0
         and runs_begun <= picks.size

@@ -1,6 +1,6 @@
 // Merges the groups' ladders into one sequence of reductions for the whole bar.
 import ./arrangements { Form, Ladder, Turn }
-import ./description { Metrics }
+import ./description { Metrics, max_items, max_step }
 
 // `shrink` restacks buttons or removes their labels, and may take the caption with them.
 pub type Change = shrink | remove_caption | fold
@@ -9,14 +9,29 @@ pub type Change = shrink | remove_caption | fold
 pub data Reduction { group: Int, change: Change, width: Int }
 
 pub fn full_width_of(ladders: [Ladder], metrics: Metrics) -> Int {
+  proved require every ladder in ladders { ladder.is_sound(metrics) }
+  proved require item_count_of(ladders) <= max_items
+  claim never panics
   claim result
     == groups_width(ladders, ladders.size, []) + max(ladders.size - 1, 0) * metrics.group_gap
 
-  ladders.sum(ladder => ladder.arrangements[0].width) + max(ladders.size - 1, 0) * metrics.group_gap
+  var width = 0
+  for at, ladder in ladders {
+    invariant width == groups_width(ladders, at, []) + max(at - 1, 0) * metrics.group_gap
+    invariant 0 <= width <= 2 * max_step * item_count_of(ladders[..at])
+
+    prove item_count_of(ladders[..at + 1]) <= max_items
+    if at > 0 { width += metrics.group_gap }
+    width += ladder.arrangements[0].width
+  }
+
+  width
 }
 
 pub fn reductions_of(ladders: [Ladder], full_width: Int) -> List<Reduction> {
   proved require every ladder in ladders { ladder.arrangements.size > 0 and ladder.narrows() }
+  proved require groups_width(ladders, ladders.size, []) <= full_width
+  claim never panics
   claim always_narrows(full_width, result) and stays_on(ladders, result)
   claim reaches_the_ends(ladders, result)
   claim every at, reduction in result {
@@ -83,6 +98,10 @@ fn groups_in_turn(ladders: [Ladder]) -> List<Int> {
 fn change_between(before: Form, after: Form) -> Change {
   :open(open) = after else return :fold
   if before is :open(wider) and wider.columns == open.columns { :remove_caption } else { :shrink }
+}
+
+spec fn item_count_of(ladders: [Ladder]) -> Int {
+  ladders.sum(ladder => ladder.group.commands.size + 1)
 }
 
 // Each reduction leaves the bar narrower than it was at any time before.
