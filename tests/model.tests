@@ -1,0 +1,183 @@
+// A slow, plain model of how a bar collapses, written from README.md and NOTES.md. It shares no
+// code with the package: it tries every stacking, and works on the whole bar at once.
+import ribbon { ButtonSize, Command, Group, Metrics }
+
+// Commands that change size together, and the sizes that they may have for now.
+pub data Linked { commands: List<Command>, permitted: List<ButtonSize> }
+
+pub fn Linked.importance(self) -> Int { importance_of(@commands) }
+
+pub fn Linked.shared_sizes(self) -> List<ButtonSize> {
+  [ButtonSize.large, :medium, :small].filter(
+    size => @commands.all(command => width_of(command, size) is not none)
+  )
+}
+
+// Divides a group at each command that isn't linked. No size is permitted yet.
+pub fn linked_sets(group: Group) -> List<Linked> {
+  var sets = List<Linked>()
+  for command in group.commands {
+    if not command.linked_to_previous { sets.push(Linked { commands: [], permitted: [] }) }
+    sets[sets.size - 1].commands.push(command)
+  }
+
+  sets
+}
+
+fn importance_of(commands: [Command]) -> Int {
+  commands.map(command => command.importance).max() else Int.min_value()
+}
+
+fn width_of(command: Command, size: ButtonSize) -> Int? {
+  match size {
+    :large => command.large
+    :medium => command.medium
+    :small => command.small
+  }
+}
+
+pub table height_order(size: ButtonSize) -> Int {
+  :large  => 2
+  :medium => 1
+  :small  => 0
+}
+
+pub data Cell { size: ButtonSize, width: Int, importance: Int }
+pub data Stacking { columns: List<List<Cell>> = [], free_rows: Int = 0 }
+
+pub fn Stacking.width(self, metrics: Metrics) -> Int {
+  widths = @columns.map(column => column.map(cell => cell.width).max() else 0)
+  widths.sum() + max(widths.size - 1, 0) * metrics.column_gap
+}
+
+// Lists every way to stack the sets in their permitted sizes.
+fn every_stacking(sets: [Linked], metrics: Metrics) -> List<Stacking> {
+  set = sets.last() else return [Stacking {}]
+  var found = List<Stacking>()
+  for before in every_stacking(sets[..sets.size - 1], metrics) {
+    for size in set.permitted {
+      cells = set.commands.map(command => Cell {
+        size,
+        width: width_of(command, size) else panic("a permitted size is shared"),
+        importance: set.importance(),
+      })
+
+      rows_each = if size is :large { metrics.rows } else { 1 }
+      rows = cells.size * rows_each
+      own_columns = cells.chunks(metrics.rows / rows_each).map(column => copy column)
+      found.push(Stacking { columns: before.columns + own_columns, free_rows: metrics.rows - rows })
+      if rows <= before.free_rows {
+        var columns = copy before.columns
+        columns[columns.size - 1].extend(cells)
+        found.push(Stacking { columns, free_rows: before.free_rows - rows })
+      }
+    }
+  }
+
+  found
+}
+
+// A tie goes to larger buttons, then to having them on the more important commands, and then to
+// fuller columns on the left.
+pub fn best_stacking(sets: [Linked], metrics: Metrics) -> Stacking {
+  every_stacking(sets, metrics).min_by(stacking => {
+    cells = stacking.columns.flat_map(column => column)
+    (
+      stacking.width(metrics),
+      -cells.sum(cell => height_order(cell.size)),
+      -cells.sum(cell => height_order(cell.size) * cell.importance),
+      stacking.columns.map(column => -column.size),
+    )
+  }) else panic("each set has a permitted size")
+}
+
+// What a user sees of a group: its buttons' sizes, column by column, and its width with padding.
+pub data Picture { columns: List<List<ButtonSize>>, has_caption: Bool, is_folded: Bool, width: Int }
+
+// The whole bar, just after this change to this group.
+pub data Frame { change: Text, group: Int?, pictures: List<Picture> }
+
+data GroupState { sets: List<Linked>, stacking: Stacking, caption: Int?, menu: Int? = none }
+
+fn GroupState.shown_width(self, metrics: Metrics) -> Int {
+  @menu else max(@stacking.width(metrics), @caption else 0)
+}
+
+data Model { groups: List<GroupState>, metrics: Metrics, frames: List<Frame> = [] }
+
+fn Model.record(edit self, change: Str, group: Int?) {
+  pictures = @groups.map(state => Picture {
+    columns: state.stacking.columns.map(column => column.map(cell => cell.size)),
+    has_caption: state.caption is not none,
+    is_folded: state.menu is not none,
+    width: state.shown_width(@metrics) + 2 * @metrics.group_padding,
+  })
+
+  @frames.push(Frame { change, group, pictures })
+}
+
+fn Model.remove_caption_if_wider(edit self, group: Int) {
+  if @groups[group].caption is some(width) and width > @groups[group].stacking.width(@metrics) {
+    @groups[group].caption = none
+    @record("remove_caption", group)
+  }
+}
+
+fn Model.shrink_if_narrower(edit self, group: Int) {
+  best = best_stacking(@groups[group].sets, @metrics)
+  width = @groups[group].stacking.width(@metrics)
+  if best.width(@metrics) >= width { return }
+  @remove_caption_if_wider(group)
+
+  edit state = @groups[group]
+  if state.caption == width { state.caption = none }
+
+  // Nothing may grow back.
+  cells = best.columns.flat_map(column => column)
+  var first = 0
+  for edit set in state.sets {
+    set.permitted.retain(size => height_order(size) <= height_order(cells[first].size))
+    first += set.commands.size
+  }
+
+  state.stacking = best
+  @record("shrink", group)
+}
+
+fn Model.fold_if_narrower(edit self, group: Int, menu_width: Int) {
+  if menu_width >= @groups[group].shown_width(@metrics) { return }
+  @groups[group] = GroupState { sets: [], stacking: Stacking {}, caption: none, menu: menu_width }
+  @record("fold", group)
+}
+
+// Returns the full bar, and then the bar after each reduction.
+pub fn frames_of(groups: [Group], metrics: Metrics) -> List<Frame> {
+  var model = Model { groups: [], metrics }
+  for group in groups {
+    var sets = linked_sets(group)
+    for edit set in sets { set.permitted = [set.shared_sizes()[0]] }
+    stacking = best_stacking(sets, metrics)
+    model.groups.push(GroupState { sets, stacking, caption: group.caption_width })
+  }
+
+  model.record("none", none)
+
+  importances = groups.flat_map(group => group.commands.map(command => command.importance))
+  for importance in Set.of(importances).keys().sorted() {
+    for size in [ButtonSize.medium, :small] {
+      for group in reverse 0..groups.size {
+        for at, set in reverse linked_sets(groups[group]) {
+          if set.importance() != importance or not set.shared_sizes()[1..].has(size) { continue }
+          model.groups[group].sets[at].permitted.push(size)
+          model.shrink_if_narrower(group)
+        }
+      }
+    }
+  }
+
+  positions = List.filled_by(groups.size, at => at)
+  in_turn = positions.sorted_by(at => (importance_of(groups[at].commands), -at))
+  for group in in_turn { model.remove_caption_if_wider(group) }
+  for group in in_turn { model.fold_if_narrower(group, groups[group].menu_width) }
+  model.frames
+}
