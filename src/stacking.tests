@@ -64,11 +64,7 @@ fn least_width_by_search(runs: [Run], free_rows: Int, column_width: Int, metrics
   widths.min() else panic("a run has a choice")
 }
 
-test "no stacking is narrower than the one that's found" (sample: GroupSample, rows: RowCount) {
-  metrics = Metrics { rows }
-  all_runs = runs_of(group_of(sample, "group"), metrics)
-  runs = all_runs.first_items(6)  // The search takes exponential time.
-  ranges = runs.map(_ => SizeRange { largest: :large, smallest: :small })
+fn expect_narrowest(runs: [Run], ranges: [SizeRange], metrics: Metrics) {
   var columns = List<Int>()
   for at, pick in narrowest(runs, ranges, metrics) {
     choice = runs[at].choices.first_where(each => each.size == pick.size) else panic("no such size")
@@ -77,5 +73,40 @@ test "no stacking is narrower than the one that's found" (sample: GroupSample, r
   }
 
   width = columns.sum() + columns.size * metrics.column_gap
-  expect width == least_width_by_search(runs, 0, 0, metrics)
+  permitted = List.filled_by(runs.size, at => Run {
+    ..runs[at],
+    choices: runs[at].choices.filter(
+      choice => ranges[at].smallest.rank <= choice.size.rank <= ranges[at].largest.rank
+    ),
+  })
+
+  expect width == least_width_by_search(permitted, 0, 0, metrics)
+}
+
+// The search takes exponential time, so this keeps only the first few.
+fn first_runs(sample: GroupSample, metrics: Metrics) -> List<Run> {
+  copy runs_of(group_of(sample, "group"), metrics).first_items(6)
+}
+
+test "no stacking is narrower than the one that's found" (sample: GroupSample, rows: RowCount) {
+  metrics = Metrics { rows }
+  runs = first_runs(sample, metrics)
+  expect_narrowest(runs, runs.map(_ => SizeRange { largest: :large, smallest: :small }), metrics)
+}
+
+test "no stacking is narrower when each run may only take some of its sizes" (
+  sample: GroupSample,
+  rows: RowCount,
+  column_gap: u8,
+  ends: [(u8, u8); 6],
+) {
+  metrics = Metrics { rows, column_gap }
+  runs = first_runs(sample, metrics)
+  ranges = List.filled_by(runs.size, at => {
+    choices = runs[at].choices
+    (a, b) = (Int(ends[at].0) % choices.size, Int(ends[at].1) % choices.size)
+    SizeRange { largest: choices[min(a, b)].size, smallest: choices[max(a, b)].size }
+  })
+
+  expect_narrowest(runs, ranges, metrics)
 }

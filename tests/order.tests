@@ -1,8 +1,8 @@
 // Checks what gives way first, and that each stacking on the way is the narrowest.
 import random
-import ribbon { Bar, ButtonSize, Group, Metrics, PlacedGroup, RowCount }
+import ribbon { Bar, ButtonSize, Group, Metrics, PlacedGroup, Reduction, RowCount }
 import ../src/samples { group_of, CommandSample, GroupSample }
-import ./model { Frame, Picture, frames_of }
+import ./model { Frame, Picture, best_stacking, frames_of, height_order, linked_sets }
 
 // The model takes exponential time in a group's size.
 type SmallGroup = GroupSample where it.commands.size <= 6
@@ -69,4 +69,74 @@ test "every step of a crowded bar is the one that the model takes" {
     (groups, metrics) = crowded_bar(seed)
     expect_as_modeled(groups, metrics)
   }
+}
+
+// The rest don't follow the model's steps. They ask whether anything was given up too soon.
+
+// Says when a set of linked commands may go down to a size. The lower comes first.
+fn due(importance: Int, size: ButtonSize) -> (Int, Bool) { (importance, size is :small) }
+
+fn sizes_in(placed: PlacedGroup) -> List<ButtonSize> {
+  picture_of(placed).columns.flat_map(column => column)
+}
+
+// Whether an open group's buttons could be narrower, just by changes that are due before the limit.
+fn could_narrow(group: Group, placed: PlacedGroup, metrics: Metrics, limit: (Int, Bool)) -> Bool {
+  :buttons(buttons) = placed.content else return false
+  left = buttons.first()?.bounds.x else return false
+  right = buttons.map(button => button.bounds.x + button.bounds.width).max() else left
+  var sets = linked_sets(group), first = 0
+  for edit set in sets {
+    now = buttons[first].size
+    set.permitted = set.shared_sizes().filter(
+      size => size == now
+        or (height_order(size) < height_order(now) and due(set.importance(), size) < limit)
+    )
+
+    first += set.commands.size
+  }
+
+  best_stacking(sets, metrics).width(metrics) < right - left
+}
+
+// The latest that any of the changes from one form of a group to the next was due.
+fn latest_due(group: Group, before: PlacedGroup, after: PlacedGroup) -> (Int, Bool)? {
+  importances = linked_sets(group).flat_map(set => set.commands.map(_ => set.importance()))
+  earlier = sizes_in(before)
+  var dues = List<(Int, Bool)>()
+  for at, size in sizes_in(after) {
+    if size != earlier[at] { dues.push(due(importances[at], size)) }
+  }
+
+  dues.max()
+}
+
+test "a command never shrinks while a lesser loss would narrow some group's buttons" {
+  for seed in 0..300 {
+    (groups, metrics) = crowded_bar(seed)
+    bar = Bar.new(groups, metrics)
+    for reduction in bar.reductions.filter(reduction => reduction.change is :shrink) {
+      before = bar.layout(width_before(bar, reduction)).groups
+      after = bar.layout(reduction.width).groups[reduction.group]
+      limit = latest_due(groups[reduction.group], before[reduction.group], after)
+        else panic("nothing shrank")
+      for at, group in groups { expect not could_narrow(group, before[at], metrics, limit) }
+    }
+  }
+}
+
+test "no group folds, and no bar overflows, while any buttons could still be narrower" {
+  for seed in 0..300 {
+    (groups, metrics) = crowded_bar(seed)
+    bar = Bar.new(groups, metrics)
+    fold = bar.reductions.first_where(reduction => reduction.change is :fold)
+    width = if fold is some(first) { width_before(bar, first) } else { bar.min_width() }
+    for at, placed in bar.layout(width).groups {
+      expect not could_narrow(groups[at], placed, metrics, (Int.max_value(), true))
+    }
+  }
+}
+
+fn width_before(bar: Bar, reduction: Reduction) -> Int {
+  bar.reductions.last_where(each => each.width > reduction.width)?.width else bar.full_width
 }
