@@ -43,6 +43,12 @@ test "an important command stays large until the others have nothing left to giv
   expect ladder([important, button, button]) == ["120 l l l", "110 l mm", "60 l ss", "20 sss"]
 }
 
+test "of two equals that could each complete a column, the one on the right gives way" {
+  wordy = Command { id: "wordy", large: 40, medium: 100 }
+  middle = Command { ..wordy, importance: 1 }
+  expect ladder([wordy, middle, middle, wordy]) == ["160 l l l l", "140 l mmm", "30 folded"]
+}
+
 test "linked commands shrink in one step" {
   expect ladder([button, linked, linked]) == ["120 l l l", "70 mmm", "20 sss"]
 }

@@ -16,8 +16,8 @@ pub fn SizeRange.has(self, size: ButtonSize) -> Bool {
 pub data Pick { size: ButtonSize, starts_column: Bool }
 
 // Lower is better. Of two stackings that are equally wide, the better one has larger buttons, or
-// failing that, has its larger buttons on more important commands.
-data Cost { width: Int = 0, sizes_lost: Int = 0, importance_lost: i128 = 0 }
+// failing that, has its larger buttons on more important commands, or else further to the left.
+data Cost { width: Int = 0, sizes_lost: Int = 0, importance_lost: i128 = 0, lost_on_left: Int = 0 }
 
 Cost is Ordered
 
@@ -82,12 +82,13 @@ fn best_plans(runs: [Run], ranges: [SizeRange], metrics: Metrics) -> List<Plan> 
       is_alone = end == start + 1
       rows_used += runs[end - 1].command_count
       if not is_alone and rows_used > metrics.rows { break }
-      column = column_cost(runs[start..end], ranges[start..end]) else break
+      column = column_cost(runs[start..end], ranges[start..end], runs.size - start) else break
       rest = plans[end].cost
       cost = Cost {
         width: column.width + metrics.column_gap + rest.width,
         sizes_lost: column.sizes_lost + rest.sizes_lost,
         importance_lost: column.importance_lost + rest.importance_lost,
+        lost_on_left: column.lost_on_left + rest.lost_on_left,
       }
 
       // A tie goes to the fuller column, which leaves any short one on the right.
@@ -100,9 +101,10 @@ fn best_plans(runs: [Run], ranges: [SizeRange], metrics: Metrics) -> List<Plan> 
   plans
 }
 
-// Returns none if the runs can't share a column, because one of them has to be large.
-fn column_cost(runs: [Run], ranges: [SizeRange]) -> Cost? {
-  proved require can_be_stacked(runs, ranges)
+// Returns none if the runs can't share a column, because one of them has to be large. The first of
+// them is `from_right` runs from the group's right end.
+fn column_cost(runs: [Run], ranges: [SizeRange], from_right: Int) -> Cost? {
+  proved require can_be_stacked(runs, ranges) and runs.size <= from_right <= max_items
   claim never panics
   claim if runs.size == 1 { result is not none }
   claim if result is some(cost) {
@@ -113,7 +115,7 @@ fn column_cost(runs: [Run], ranges: [SizeRange]) -> Cost? {
   is_alone = runs.size == 1
   var cost = Cost {}
   for at, run in runs {
-    invariant cost.sizes_lost == 0 and cost.importance_lost == 0
+    invariant cost.sizes_lost == 0 and cost.importance_lost == 0 and cost.lost_on_left == 0
     invariant 0 <= cost.width <= command_count_of(runs[..at]) * max_step
     invariant every done in 0..at { fits(runs[done], cost.width, ranges[done], is_alone) }
 
@@ -125,6 +127,7 @@ fn column_cost(runs: [Run], ranges: [SizeRange]) -> Cost? {
     invariant cost.width == width
     invariant 0 <= cost.sizes_lost <= 2 * command_count_of(runs[..at])
     invariant -(cost.sizes_lost << 63) <= cost.importance_lost <= cost.sizes_lost << 63
+    invariant 0 <= cost.lost_on_left <= cost.sizes_lost * max_items
 
     prove command_count_of(runs[..at + 1]) <= max_items
     size = largest_within(cost.width, run, ranges[at], is_alone)
@@ -134,6 +137,8 @@ fn column_cost(runs: [Run], ranges: [SizeRange]) -> Cost? {
     cost.sizes_lost += lost
     prove cost.sizes_lost <= 2 * max_items
     cost.importance_lost += i128(run.importance) * lost
+    prove 0 <= (from_right - at) * lost <= max_items * lost
+    cost.lost_on_left += (from_right - at) * lost
   }
 
   cost
@@ -196,4 +201,5 @@ spec fn Cost.suits(self, command_count: Int, steps: Int) -> Bool {
   0 <= @width <= steps * command_count * max_step
     and 0 <= @sizes_lost <= 2 * command_count
     and -(@sizes_lost << 63) <= @importance_lost <= @sizes_lost << 63
+    and 0 <= @lost_on_left <= @sizes_lost * max_items
 }

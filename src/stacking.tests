@@ -32,7 +32,7 @@ test "a column is left short so that wide buttons can share the next" {
 test "large buttons are restacked only where that's narrower" {
   expect stacked([big]) == "l"
   expect stacked([big, big]) == "mm"
-  expect stacked([big, big, big, big]) == "mmm l"
+  expect stacked([big, big, big, big]) == "l mmm"
 }
 
 test "a label stays if its column has room for it" {
@@ -41,6 +41,7 @@ test "a label stays if its column has room for it" {
 
 test "the more important command stays large when either could" {
   expect stacked([Command { ..big, importance: 1 }, big, big, big]) == "l mmm"
+  expect stacked([big, big, big, Command { ..big, importance: 1 }]) == "mmm l"
 }
 
 test "linked commands aren't split to fill a column" {

@@ -42,7 +42,7 @@ pub table height_order(size: ButtonSize) -> Int {
   :small  => 0
 }
 
-pub data Cell { size: ButtonSize, width: Int, importance: Int }
+pub data Cell { size: ButtonSize, width: Int, importance: Int, position: Int }
 pub data Stacking { columns: List<List<Cell>> = [], free_rows: Int = 0 }
 
 pub fn Stacking.width(self, metrics: Metrics) -> Int {
@@ -60,6 +60,7 @@ fn every_stacking(sets: [Linked], metrics: Metrics) -> List<Stacking> {
         size,
         width: width_of(command, size) else panic("a permitted size is shared"),
         importance: set.importance(),
+        position: sets.size,
       })
 
       rows_each = if size is :large { metrics.rows } else { 1 }
@@ -77,8 +78,8 @@ fn every_stacking(sets: [Linked], metrics: Metrics) -> List<Stacking> {
   found
 }
 
-// A tie goes to larger buttons, then to having them on the more important commands, and then to
-// fuller columns on the left.
+// A tie goes to larger buttons, then to having them on the more important commands, then to having
+// them on the left, and then to fuller columns on the left.
 pub fn best_stacking(sets: [Linked], metrics: Metrics) -> Stacking {
   every_stacking(sets, metrics).min_by(stacking => {
     cells = stacking.columns.flat_map(column => column)
@@ -86,6 +87,7 @@ pub fn best_stacking(sets: [Linked], metrics: Metrics) -> Stacking {
       stacking.width(metrics),
       -cells.sum(cell => height_order(cell.size)),
       -cells.sum(cell => height_order(cell.size) * cell.importance),
+      cells.sum(cell => height_order(cell.size) * cell.position),
       stacking.columns.map(column => -column.size),
     )
   }) else panic("each set has a permitted size")
