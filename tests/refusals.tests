@@ -1,0 +1,56 @@
+// The claims say which descriptions are refused. This checks what a refusal tells the caller.
+import ribbon { Bar, Command, Group, InvalidCommand }
+
+// The low three bits of the shape say which sizes the command has, and the next whether it's
+// linked.
+fn command_of(at: Int, shape: Int) -> Command {
+  Command {
+    id: "{at}",
+    large: if (shape & 1) == 0 { none } else { 40 },
+    medium: if (shape & 2) == 0 { none } else { 70 },
+    small: if (shape & 4) == 0 { none } else { 20 },
+    linked_to_previous: shape >= 8,
+  }
+}
+
+// Lists every refusal that would be true of a group of commands with these shapes.
+fn faults_in(shapes: [Int]) -> List<InvalidCommand> {
+  var faults = List<InvalidCommand>()
+  for at, shape in shapes {
+    fault = InvalidCommand { group: "tried", command: "{at}", reason: :no_size }
+    if (shape & 7) == 0 { faults.push(fault) }
+    if shape >= 8 {
+      if at == 0 {
+        faults.push(InvalidCommand { ..fault, reason: :nothing_to_link })
+      }
+
+      continue
+    }
+
+    var shared = shape
+    for next in shapes[at + 1..] {
+      if next < 8 { break }
+      shared &= next
+    }
+
+    if shared == 0 {
+      faults.push(InvalidCommand { ..fault, reason: :no_shared_size })
+    }
+  }
+
+  faults
+}
+
+test "any three commands are accepted, or refused for a fault that they really have" {
+  sound = Group { id: "sound", commands: [command_of(0, 7)], menu_width: 30 }
+  for number in 0..16 * 16 * 16 {
+    shapes = [number % 16, number / 16 % 16, number / 256]
+    commands = List.filled_by(3, at => command_of(at, shapes[at]))
+    _ = Bar.new([sound, Group { id: "tried", commands, menu_width: 30 }, sound]) catch refusal {
+      expect faults_in(shapes).has(refusal)
+      continue
+    }
+
+    expect faults_in(shapes).is_empty()
+  }
+}
