@@ -44,6 +44,11 @@ test "the more important command stays large when either could" {
   expect stacked([big, big, big, Command { ..big, importance: 1 }]) == "mmm l"
 }
 
+test "one button shrinks in place of two linked ones, if that's as narrow" {
+  half = Command { id: "half", large: 19, medium: 70 }
+  expect stacked([big, labeled, half, Command { ..half, linked_to_previous: true }]) == "mm l"
+}
+
 test "linked commands aren't split to fill a column" {
   expect stacked([icon, icon, icon, linked_icon]) == "ss s"
 }

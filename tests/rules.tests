@@ -159,6 +159,34 @@ test "a button has one of its command's sizes, and stays within the rows" (sampl
   })
 }
 
+test "the height never changes, and a menu button or a caption reaches the bottom" (
+  sample: BarSample,
+) {
+  sweep = sweep_of(sample)
+  rows_end = sample.rows * sweep.metrics.row_height
+  has_captions = sweep.groups.any(group => group.caption_width is not none)
+  height = rows_end + if has_captions { sweep.metrics.caption_height } else { 0 }
+  for (_, layout) in sweep.layouts {
+    expect (layout.height, sweep.bar.height) == (height, height)
+    for group in layout.groups {
+      if group.caption is some(caption) {
+        expect (caption.y, bottom(caption)) == (rows_end, height)
+      }
+
+      if group.content is :menu(menu) { expect (menu.button.y, bottom(menu.button)) == (0, height) }
+    }
+  }
+}
+
+test "buttons and their caption are centered on each other" (sample: BarSample) {
+  sweep_of(sample).each_open((_, placed, buttons) => {
+    if placed.caption is some(caption)
+        and buttons.map(button => right(button.bounds)).max() is some(end) {
+      expect ((buttons[0].bounds.x - caption.x) - (right(caption) - end)).abs() <= 1
+    }
+  })
+}
+
 test "linked commands share a size, and a column if one can hold them" (sample: BarSample) {
   sweep_of(sample).each_open((group, _, buttons) => {
     var first = 0
