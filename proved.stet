@@ -52,7 +52,6 @@ pub proof fn each_reduction_shows(bar: Bar, at: Int) {
       - bar.layout(narrow).groups[group].shown_width()
     == wide - narrow
 
-  prove bar.reductions_needed(wide) == at and bar.reductions_needed(narrow) == at + 1
   bar.saving_is_its_groups(at)
 }
 
@@ -78,9 +77,7 @@ pub proof fn columns_are_short(bar: Bar, available_width: Int) {
 
 proof fn tidy_columns_are_short(placed: PlacedGroup, group: Group, metrics: Metrics) {
   require placed.shows(group) and placed.is_tidy(metrics) and placed.bounds.y == 0
-  claim if placed.content is :buttons(buttons) { has_short_columns(buttons, metrics.rows) } by {
-    cases metrics.rows
-  }
+  claim if placed.content is :buttons(buttons) { has_short_columns(buttons, metrics.rows) }
 }
 
 // Of any `rows + 1` buttons, the last is wholly to the right of the first. A large button has

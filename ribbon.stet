@@ -167,10 +167,6 @@ internal proof fn Bar.groups_only_shrink(self, few: Int, many: Int, group: Int) 
   claim @reached(few, group) is some(wide)
     and @reached(many, group) is some(narrow)
     and narrow.form.is_no_larger_than(wide.form)
-
-  prove rung_after(@reductions[..few], group)
-    <= rung_after(@reductions[..many], group)
-    <= rung_after(@reductions, group)
 }
 
 internal proof fn Bar.saving_is_its_groups(self, at: Int) {

@@ -32,11 +32,11 @@ pub fn columns_of(commands: [Command], picks: [Pick], metrics: Metrics) -> Colum
         and slots[done - 1].size == picks[runs_begun - 1].size
     }
 
+    // (x, row) is the place under the last slot, and nothing so far is in its way.
     invariant every slot in slots {
       slot.is_within(width, metrics) and slot.precedes(x, row, metrics)
     }
 
-    invariant width == width_of(slots) and are_packed(slots, metrics)
     invariant if done == 0 {
       x == 0 and row == 0
     } else {

@@ -17,7 +17,6 @@ pub fn full_width_of(ladders: [Ladder], metrics: Metrics) -> Int {
 
   var width = 0
   for at, ladder in ladders {
-    invariant width == groups_width(ladders, at, []) + max(at - 1, 0) * metrics.group_gap
     invariant 0 <= width <= 2 * max_step * item_count_of(ladders[..at])
 
     prove item_count_of(ladders[..at + 1]) <= max_items
@@ -69,13 +68,8 @@ fn groups_in_turn(ladders: [Ladder]) -> List<Int> {
   var steps = List<(Turn, Int)>()
   for group, ladder in reverse ladders {
     invariant every step in steps { group <= step.1 < ladders.size }
-    invariant every at in 0..ladders.size {
-      steps.count(step => step.1 == at)
-        == if at < group { 0 } else { ladders[at].arrangements.size - 1 }
-    }
 
     for done, arrangement in ladder.arrangements[1..] {
-      invariant every step in steps { group <= step.1 < ladders.size }
       invariant every at in 0..ladders.size {
         steps.count(step => step.1 == at)
           == if at < group {

@@ -36,13 +36,10 @@ pub fn runs_of(group: Group, metrics: Metrics) -> List<Run> fails InvalidCommand
 
   var runs = List<Run>(), start = 0
   for end in 1..commands.size + 1 {
+    // The commands before `start` are in finished runs, and those from there on are in the next.
     invariant 0 <= start < end and are_linked(commands, start, end)
     invariant command_count_of(runs) == start
     invariant runs.size == run_at(commands, start - 1) + 1
-    invariant every at in start..end {
-      if at < commands.size { run_at(commands, at) == runs.size }
-    }
-
     invariant every run in runs { run.is_sound() }
     invariant every at in 0..start { is_covered(runs, commands, at) }
     invariant if end > commands.size { start == commands.size }
@@ -94,8 +91,6 @@ fn choice_at(size: ButtonSize, commands: [Command], metrics: Metrics) -> Choice?
   per_column = metrics.rows / metrics.rows_taken(size)
   var x = 0, width = 0
   for done, command in commands {
-    invariant 0 <= x <= width <= done * max_step
-
     if done > 0 and done % per_column == 0 { x = width + metrics.column_gap }
     width = max(width, x + try command.width_at(size))
   }

@@ -35,8 +35,7 @@ pub fn narrowest(runs: [Run], ranges: [SizeRange], metrics: Metrics) -> List<Pic
   plans = best_plans(runs, ranges, metrics)
   var picks = List<Pick>(), start = 0
   for at, run in runs {
-    invariant 0 <= start <= at and start < runs.size + 1 and at <= plans[start].end
-    invariant if runs.size > 0 { start < runs.size }
+    invariant 0 <= start <= at <= plans[start].end
 
     if at == plans[start].end { start = at }
     plan = plans[start]
@@ -56,7 +55,7 @@ fn best_plans(runs: [Run], ranges: [SizeRange], metrics: Metrics) -> List<Plan> 
 
   var plans = List.filled(runs.size + 1, Plan { end: runs.size, column_width: 0, cost: Cost {} })
   for start in reverse 0..runs.size {
-    invariant plans.size == runs.size + 1 and plans[runs.size].end == runs.size
+    // The plans on the right are finished. A run can always stand alone, so this one will be too.
     invariant every at in start..runs.size { plans[at].holds(at, runs, ranges) }
     invariant every at in start..runs.size + 1 {
       plans[at].cost.suits(command_count_of(runs[at..]), 2)
@@ -64,8 +63,6 @@ fn best_plans(runs: [Run], ranges: [SizeRange], metrics: Metrics) -> List<Plan> 
 
     var rows_used = 0
     for end in start + 1..runs.size + 1 {
-      invariant plans.size == runs.size + 1 and plans[runs.size].end == runs.size
-      invariant every at in start + 1..runs.size { plans[at].holds(at, runs, ranges) }
       invariant every at in start + 1..runs.size + 1 {
         plans[at].cost.suits(command_count_of(runs[at..]), 2)
       }
@@ -115,16 +112,13 @@ fn column_cost(runs: [Run], ranges: [SizeRange], from_right: Int) -> Cost? {
   is_alone = runs.size == 1
   var cost = Cost {}
   for at, run in runs {
-    invariant cost.sizes_lost == 0 and cost.importance_lost == 0 and cost.lost_on_left == 0
     invariant 0 <= cost.width <= command_count_of(runs[..at]) * max_step
     invariant every done in 0..at { fits(runs[done], cost.width, ranges[done], is_alone) }
 
     cost.width = max(cost.width, try least_width(run, ranges[at], is_alone))
   }
 
-  spec width = cost.width
   for at, run in runs {
-    invariant cost.width == width
     invariant 0 <= cost.sizes_lost <= 2 * command_count_of(runs[..at])
     invariant -(cost.sizes_lost << 63) <= cost.importance_lost <= cost.sizes_lost << 63
     invariant 0 <= cost.lost_on_left <= cost.sizes_lost * max_items
@@ -196,9 +190,10 @@ spec fn fits(run: Run, width: Int, range: SizeRange, is_alone: Bool) -> Bool {
   }
 }
 
-// It's no more than this many commands could cost, which is far from overflowing.
-spec fn Cost.suits(self, command_count: Int, steps: Int) -> Bool {
-  0 <= @width <= steps * command_count * max_step
+// It's no more than this many commands could cost, so it can't overflow. A column takes at most
+// one `max_step` for each command, and a plan takes two, to allow for the gaps.
+spec fn Cost.suits(self, command_count: Int, steps_each: Int) -> Bool {
+  0 <= @width <= steps_each * command_count * max_step
     and 0 <= @sizes_lost <= 2 * command_count
     and -(@sizes_lost << 63) <= @importance_lost <= @sizes_lost << 63
     and 0 <= @lost_on_left <= @sizes_lost * max_items
