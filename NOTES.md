@@ -9,24 +9,28 @@
 - **Does all restacking come before any label is removed?** Only among commands of equal importance.
   Otherwise importance decides, so that Paste can stay large while Cut becomes an icon. Folding is
   always last.
-- **How much is "real width"?** Taken as at least one unit of the whole bar's width.
+- **How much is "real width"?** Taken as at least one unit of the whole bar's width, which has to
+  come out of something that's shown, and not out of empty space.
 - **What if the narrowest bar is still too wide?** It's returned with its true width, for the caller
   to scroll or clip, since no command may be dropped.
 
 ## Rules that must always hold
 1. I can reach every command exactly once, on the bar or in a menu, in the order that it was given.
 2. Making the window narrower never makes a command larger, or takes it out of a menu.
-3. Every reduction makes the bar narrower.
+3. Every reduction makes the bar narrower, by narrowing something that I can see.
 4. Linked commands are always the same size as each other.
 5. The bar fits my window if its reductions can make it fit, and takes no more of them than that needs.
 6. No button covers another or sticks out of its group, and no column has more than three rows.
 7. A button only appears in a size that its command has, at the width that was given for that size.
+8. A valid description is always accepted.
+9. With enough room nothing is given up, and the bar doesn't overflow while a fold would narrow it.
 
 ## Other rules that a user would notice
 - Among equals, the command or the group on the right gives way first.
 - A button shrinks only when that narrows its group's columns, so an unimportant command may keep a
   label that costs nothing while a more important one loses its own.
-- Columns are broken where the group comes out narrowest. In a tie, the columns on the left are fuller.
+- Columns are broken where the group comes out narrowest. A tie goes to the larger buttons, then to
+  keeping the more important ones large, then those on the left, and last to fuller columns on the left.
 - Linked commands that need more than one column fill them from the top, and share none of them.
 - Stacked buttons keep their own widths, and line up at the top and left of their column.
 - Buttons and their caption are centered on each other. Spare width is left at the right of the bar.

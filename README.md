@@ -75,18 +75,43 @@ For 10 groups of 10 commands, `Bar.new` takes about 0.4 ms, and `layout` 5 µs. 
 of `Bar.new` grow with the square of a group's size: one group of 1,000 commands takes 0.1 s.
 
 ## What's proved
-These hold for every bar that `Bar.new` returns, at every width:
+`Bar.new` always ends, and never panics. It refuses a description only for the three faults above, and
+accepts every other. That's for up to a billion groups and commands in all: it checks that limit on
+every call, and panics beyond it.
+
+These hold for every bar that it returns, at every width:
 - Every command appears exactly once, as a button or in its group's menu, in its original order.
-- Narrowing the bar never gives a command a larger size, or takes it out of a menu. Sizes go from
-  large to medium to small, even where the medium button is the widest.
+- Narrowing the bar never gives a command a larger size, takes it out of a menu, or brings a caption
+  back. Sizes go from large to medium to small, even where the medium button is the widest.
 - Each reduction makes the bar narrower, and the groups' rectangles end at the width that it reports.
-- Linked commands always have the same size.
+  The whole saving comes out of what's shown of the group that it names.
+- A group is exactly as wide as its padding and what it shows: its menu button, or the wider of its
+  columns and its caption. Each button is right under the one before it, or at the top of a column
+  that's one gap further on.
+- From `full_width` up, no group is folded, every caption is shown, and each command has the largest
+  size that it shares with those that it's linked to.
+- At `min_width()` and below, no group is wider than its menu button and padding.
 - The bar fits any width from `min_width()` up, with no more reductions than it needs.
-- A button has one of its command's sizes, at the width that you gave. Buttons stay within the rows
-  and their group, and don't overlap each other or the caption. Groups don't overlap either.
+- Linked commands always have the same size.
+- A button has one of its command's sizes, at the width that you gave. A large one is as tall as all
+  the rows, and has its column to itself. Any other is one row tall, and no column has more buttons
+  than there are rows.
+- Buttons stay within the rows and their group's padding, and don't overlap each other or the caption.
+  Groups don't overlap either.
 - `layout` never panics.
 
-These are only tested: which descriptions `Bar.new` accepts, and that it doesn't panic; the order in
-which things give way; that a stacking is the narrowest for the sizes that it may use; that a group is
-no wider than its contents and padding; and that linked commands share a column. The ranges of lengths
-and of the row count are checked where you make a value, at run time if the compiler can't tell.
+The proofs fix the first and the last layout that far, but not which steps lie between. They would
+allow a bar that folded its groups without restacking them first, or that left a group as it was if
+its menu button was no narrower. The tests rule those out.
+
+## What's only tested
+- The order in which things give way, and that each stacking on the way is the narrowest for the sizes
+  that it may use. Every step of generated bars is compared with a model that tries every stacking
+  (tests/model.tests), for up to three groups of six commands. Other tests look for anything that was
+  given up while a lesser loss would have done.
+- That linked commands share a column.
+- That a reduction's `change` is the right kind, and that a refusal names a command that's at fault.
+- That buttons and captions are centered, and the exact heights of the bar, a caption and a menu button.
+
+The ranges of lengths and of the row count are checked where you make a value, at run time if the
+compiler can't tell.

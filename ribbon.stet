@@ -57,7 +57,7 @@ pub type Bar {
   }
 
 // Works out every reduction. This takes time and memory that grow with the square of a group's
-// size.
+// size. It takes at most a billion groups and commands in all, so that no width can overflow.
 pub fn Bar.new(groups: [Group], metrics: Metrics = Metrics {}) -> Bar fails InvalidCommand {
   require groups.sum(group => group.commands.size + 1) <= description.max_items
   claim never panics
