@@ -49,6 +49,23 @@ test "of two equals that could each complete a column, the one on the right give
   expect ladder([wordy, middle, middle, wordy]) == ["160 l l l l", "140 l mmm", "30 folded"]
 }
 
+// Only three of these in a column save any width.
+fn wordy_commands(importances: [Int]) -> List<Command> {
+  importances.map(importance => Command { id: "wordy", large: 40, medium: 100, importance })
+}
+
+test "an important command stays large if lesser ones can complete the column, whatever their sum" {
+  expect ladder(wordy_commands([0, 10, 11, 6, 6])) == ["200 l l l l l", "180 l l mmm", "30 folded"]
+  expect ladder(wordy_commands([1, 1, 2, 2, 0])) == ["200 l l l l l", "180 mmm l l", "30 folded"]
+}
+
+test "a command on the left keeps its label if equals further right can give as much" {
+  label = Command { id: "label", medium: 100 }
+  either = Command { ..label, small: 20 }
+  expect ladder([either, either, label, label, either, either, label, label, either])
+    == ["300 mmm mmm mmm", "240 s mmm ss mmm", "30 folded"]
+}
+
 test "linked commands shrink in one step" {
   expect ladder([button, linked, linked]) == ["120 l l l", "70 mmm", "20 sss"]
 }
