@@ -42,7 +42,7 @@ pub table height_order(size: ButtonSize) -> Int {
   :small  => 0
 }
 
-pub data Cell { size: ButtonSize, width: Int, importance: Int, position: Int }
+pub data Cell { size: ButtonSize, width: Int, importance: Int }
 pub data Stacking { columns: List<List<Cell>> = [], free_rows: Int = 0 }
 
 pub fn Stacking.width(self, metrics: Metrics) -> Int {
@@ -60,7 +60,6 @@ fn every_stacking(sets: [Linked], metrics: Metrics) -> List<Stacking> {
         size,
         width: width_of(command, size) else panic("a permitted size is shared"),
         importance: set.importance(),
-        position: sets.size,
       })
 
       rows_each = if size is :large { metrics.rows } else { 1 }
@@ -78,6 +77,11 @@ fn every_stacking(sets: [Linked], metrics: Metrics) -> List<Stacking> {
   found
 }
 
+// Lists the cell's importance once for each size that's larger than its own.
+fn given_up_by(cell: Cell) -> List<Int> {
+  List.filled(2 - height_order(cell.size), cell.importance)
+}
+
 // A tie goes to larger buttons, then to having them on the more important commands, then to having
 // them on the left, and then to fuller columns on the left.
 pub fn best_stacking(sets: [Linked], metrics: Metrics) -> Stacking {
@@ -86,8 +90,8 @@ pub fn best_stacking(sets: [Linked], metrics: Metrics) -> Stacking {
     (
       stacking.width(metrics),
       -cells.sum(cell => height_order(cell.size)),
-      -cells.sum(cell => height_order(cell.size) * cell.importance),
-      cells.sum(cell => height_order(cell.size) * cell.position),
+      cells.flat_map(given_up_by).sorted().reversed(),
+      cells.map(cell => -height_order(cell.size)),
       stacking.columns.map(column => -column.size),
     )
   }) else panic("each set has a permitted size")
