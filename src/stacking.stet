@@ -17,7 +17,15 @@ pub data Pick { size: ButtonSize, starts_column: Bool }
 
 // Lower is better. Of two stackings that are equally wide, the better one has larger buttons, or
 // failing that, has its larger buttons on more important commands, or else further to the left.
-data Cost { width: Int = 0, sizes_lost: Int = 0, importance_lost: i128 = 0, lost_on_left: Int = 0 }
+data Cost {
+  width: Int = 0,
+  sizes_lost: Int = 0,
+
+  // These have an item for each size that a command loses, and a plan has the highest item first.
+  // They're ranks, so they aren't added up: no sum of low ones outweighs a higher one.
+  importances: List<Int> = [],
+  places_from_right: List<Int> = [],
+}
 
 Cost is Ordered
 
@@ -84,8 +92,8 @@ fn best_plans(runs: [Run], ranges: [SizeRange], metrics: Metrics) -> List<Plan> 
       cost = Cost {
         width: column.width + metrics.column_gap + rest.width,
         sizes_lost: column.sizes_lost + rest.sizes_lost,
-        importance_lost: column.importance_lost + rest.importance_lost,
-        lost_on_left: column.lost_on_left + rest.lost_on_left,
+        importances: (column.importances + rest.importances).sorted().reversed(),
+        places_from_right: column.places_from_right + rest.places_from_right,
       }
 
       // A tie goes to the fuller column, which leaves any short one on the right.
@@ -101,7 +109,7 @@ fn best_plans(runs: [Run], ranges: [SizeRange], metrics: Metrics) -> List<Plan> 
 // Returns none if the runs can't share a column, because one of them has to be large. The first of
 // them is `from_right` runs from the group's right end.
 fn column_cost(runs: [Run], ranges: [SizeRange], from_right: Int) -> Cost? {
-  proved require can_be_stacked(runs, ranges) and runs.size <= from_right <= max_items
+  proved require can_be_stacked(runs, ranges) and runs.size <= from_right
   claim never panics
   claim if runs.size == 1 { result is not none }
   claim if result is some(cost) {
@@ -120,19 +128,14 @@ fn column_cost(runs: [Run], ranges: [SizeRange], from_right: Int) -> Cost? {
 
   for at, run in runs {
     invariant 0 <= cost.sizes_lost <= 2 * command_count_of(runs[..at])
-    invariant -(cost.sizes_lost << 63) <= cost.importance_lost <= cost.sizes_lost << 63
-    invariant 0 <= cost.lost_on_left <= cost.sizes_lost * max_items
 
     prove command_count_of(runs[..at + 1]) <= max_items
     size = largest_within(cost.width, run, ranges[at], is_alone)
     lost = (ranges[at].largest.rank - size.rank) * run.command_count
     prove 0 <= lost <= 2 * run.command_count
-    prove -(lost << 63) <= run.importance * lost <= lost << 63
     cost.sizes_lost += lost
-    prove cost.sizes_lost <= 2 * max_items
-    cost.importance_lost += i128(run.importance) * lost
-    prove 0 <= (from_right - at) * lost <= max_items * lost
-    cost.lost_on_left += (from_right - at) * lost
+    cost.importances.grow_by(lost, run.importance)
+    cost.places_from_right.grow_by(lost, from_right - at)
   }
 
   cost
@@ -193,8 +196,5 @@ spec fn fits(run: Run, width: Int, range: SizeRange, is_alone: Bool) -> Bool {
 // It's no more than this many commands could cost, so it can't overflow. A column takes at most
 // one `max_step` for each command, and a plan takes two, to allow for the gaps.
 spec fn Cost.suits(self, command_count: Int, steps_each: Int) -> Bool {
-  0 <= @width <= steps_each * command_count * max_step
-    and 0 <= @sizes_lost <= 2 * command_count
-    and -(@sizes_lost << 63) <= @importance_lost <= @sizes_lost << 63
-    and 0 <= @lost_on_left <= @sizes_lost * max_items
+  0 <= @width <= steps_each * command_count * max_step and 0 <= @sizes_lost <= 2 * command_count
 }
