@@ -66,6 +66,14 @@ test "a command on the left keeps its label if equals further right can give as 
     == ["300 mmm mmm mmm", "240 s mmm ss mmm", "30 folded"]
 }
 
+test "a label stays if restacking an equal command saves as much" {
+  plain = Command { id: "plain", large: 40, medium: 60 }
+  second = Command { ..plain, importance: 1 }
+  last = Command { ..plain, small: 20 }
+  expect ladder([plain, second, plain, plain, last])
+    == ["200 l l l l l", "180 l l l mm", "140 l l mmm", "120 mmm mm", "30 folded"]
+}
+
 test "linked commands shrink in one step" {
   expect ladder([button, linked, linked]) == ["120 l l l", "70 mmm", "20 sss"]
 }
