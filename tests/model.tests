@@ -77,13 +77,16 @@ fn every_stacking(sets: [Linked], metrics: Metrics) -> List<Stacking> {
   found
 }
 
-// Lists the cell's importance once for each size that's larger than its own.
-fn given_up_by(cell: Cell) -> List<Int> {
-  List.filled(2 - height_order(cell.size), cell.importance)
+// Says when a set of linked commands may go down to a size. The lower comes first.
+pub fn due(importance: Int, size: ButtonSize) -> (Int, Bool) { (importance, size is :small) }
+
+// Says when each step was due, on the way from large down to the cell's size.
+fn given_up_by(cell: Cell) -> List<(Int, Bool)> {
+  [ButtonSize.medium, :small][..2 - height_order(cell.size)].map(size => due(cell.importance, size))
 }
 
-// A tie goes to larger buttons, then to having them on the more important commands, then to having
-// them on the left, and then to fuller columns on the left.
+// A tie goes to larger buttons, then to the losses that were due soonest, then to having the larger
+// buttons on the left, and then to fuller columns on the left.
 pub fn best_stacking(sets: [Linked], metrics: Metrics) -> Stacking {
   every_stacking(sets, metrics).min_by(stacking => {
     cells = stacking.columns.flat_map(column => column)

@@ -2,7 +2,8 @@
 import random
 import ribbon { Bar, ButtonSize, Group, Metrics, PlacedGroup, Reduction, RowCount }
 import ../src/samples { group_of, CommandSample, GroupSample }
-import ./model { Frame, Picture, best_stacking, frames_of, height_order, linked_sets }
+import ./model { Frame, Picture, best_stacking, due, frames_of, height_order, linked_sets }
+import ./ties
 
 // The model takes exponential time in a group's size.
 type SmallGroup = GroupSample where it.commands.size <= 6
@@ -71,10 +72,11 @@ test "every step of a crowded bar is the one that the model takes" {
   }
 }
 
-// The rest don't follow the model's steps. They ask whether anything was given up too soon.
+test "every step of a group that often ties is the one that the model takes" {
+  for group in ties.tied_groups() { expect_as_modeled([group], ties.metrics) }
+}
 
-// Says when a set of linked commands may go down to a size. The lower comes first.
-fn due(importance: Int, size: ButtonSize) -> (Int, Bool) { (importance, size is :small) }
+// The rest don't follow the model's steps. They ask whether anything was given up too soon.
 
 fn sizes_in(placed: PlacedGroup) -> List<ButtonSize> {
   picture_of(placed).columns.flat_map(column => column)

@@ -7,29 +7,30 @@ import ../src/runs { runs_of }
 import ../src/stacking { SizeRange, narrowest }
 import ./model { best_stacking, linked_sets }
 
-const metrics = Metrics { column_gap: 0 }
+pub const metrics = Metrics { column_gap: 0 }
 
 // Only three of these in a column save any width.
 const wordy = Command { id: "wordy", large: 40, medium: 100 }
 
 const kinds: List<Command> = [
   wordy,
+  Command { id: "plain", large: 40, medium: 60 },
   Command { id: "label", medium: 100 },
   Command { id: "label or icon", medium: 100, small: 20 },
   Command { id: "any", large: 40, medium: 60, small: 20 },
 ]
 
 // Has every five commands that differ just in importance or just in kind, and then some that differ
-// in both and may be linked. The importances are from 0 to 3.
-fn tied_groups() -> List<Group> {
+// in both and may be linked. The importances are from 0 to 4.
+pub fn tied_groups() -> List<Group> {
   var lists = List<List<Command>>(), rng = random.new(1)
-  for number in 0..4.pow(5) {
-    digits = List.filled_by(5, at => number / 4.pow(at) % 4)
+  for number in 0..5.pow(5) {
+    digits = List.filled_by(5, at => number / 5.pow(at) % 5)
     lists.push(digits.map(importance => Command { ..wordy, importance }))
     lists.push(digits.map(kind => kinds[kind]))
     lists.push(List.filled_by(4 + rng.below(4), at => Command {
-      ..kinds[rng.below(4)],
-      importance: rng.below(4),
+      ..kinds[rng.below(5)],
+      importance: rng.below(3),
       linked_to_previous: at > 0 and rng.below(8) == 0,
     }))
   }
@@ -62,7 +63,7 @@ fn layouts_of(group: Group) -> List<Layout> {
 }
 
 test "only the order of the importances matters, and not how far apart they are" {
-  scale = each([0, 1, 2, 1000], [0, 998, 999, 1000], [Int.min_value(), -1, 0, Int.max_value()])
+  scale = each([0, 1, 2, 3, 99], [0, 96, 97, 98, 99], [Int.min_value(), -1, 0, 1, Int.max_value()])
   for group in tied_groups() {
     commands =
       group.commands.map(command => Command { ..command, importance: scale[command.importance] })
