@@ -29,8 +29,10 @@
 - Among equals, the command or the group on the right gives way first.
 - A button shrinks only when that narrows its group's columns, so an unimportant command may keep a
   label that costs nothing while a more important one loses its own.
-- Columns are broken where the group comes out narrowest. A tie goes to the larger buttons, then to
-  keeping the more important ones large, then those on the left, and last to fuller columns on the left.
+- Columns are broken where the group comes out narrowest. A tie goes to the stacking that loses the
+  fewest sizes. Next it spares the loss that would come last: the most important command's, and among
+  equals a label. Then it keeps the leftmost buttons large, and last it fills the columns on the left.
+- Only the order of the importances matters, and not how far apart they are.
 - Linked commands that need more than one column fill them from the top, and share none of them.
 - Stacked buttons keep their own widths, and line up at the top and left of their column.
 - Buttons and their caption are centered on each other. Spare width is left at the right of the bar.

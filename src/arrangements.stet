@@ -6,19 +6,12 @@ import ./columns { Columns, columns_of }
 import ./description { ButtonSize, Group, InvalidCommand, Metrics, can_take, max_items, max_step }
 import ./runs { Run, run_at, runs_of }
 import ./stacking { SizeRange, can_be_stacked, narrowest }
+import ./turns {
+  Turn, caption_stage, folding_stage, opening_stage, shrinking_stage, shrinking_turn,
+}
 
 pub data Open { columns: Columns, has_caption: Bool }
 pub type Form = open(Open) | folded
-
-// Says when a change is made, among those of all the groups. The lower turn comes first.
-pub data Turn { stage: Int, importance: Int = 0, removes_label: Bool = false }
-
-Turn is Ordered
-
-const opening_stage = 0
-const shrinking_stage = 1
-const caption_stage = 2
-const folding_stage = 3
 
 // The width includes the group's padding, and the turn is when the group takes this form.
 pub data Arrangement { form: Form, width: Int, turn: Turn }
@@ -144,8 +137,7 @@ fn permits_in_turn(runs: [Run]) -> List<Permit> {
   var permits = List<Permit>()
   for at, run in reverse runs {
     for choice in run.choices[1..] {
-      removes_label = choice.size is :small
-      turn = Turn { stage: shrinking_stage, importance: run.importance, removes_label }
+      turn = shrinking_turn(run.importance, choice.size)
       permits.push(Permit { run: at, size: choice.size, turn })
     }
   }

@@ -1,6 +1,7 @@
 // Merges the groups' ladders into one sequence of reductions for the whole bar.
-import ./arrangements { Form, Ladder, Turn }
+import ./arrangements { Form, Ladder }
 import ./description { Metrics, max_items, max_step }
+import ./turns { Turn }
 
 // `shrink` restacks buttons or removes their labels, and may take the caption with them.
 pub type Change = shrink | remove_caption | fold

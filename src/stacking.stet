@@ -3,8 +3,9 @@
 // Sizes and column breaks have to be chosen together. A medium button is usually wider than a large
 // one, so it only saves width if it shares a column, and removing a label only saves width if
 // nothing else in its column is as wide.
-import ./description { ButtonSize, Metrics, max_items, max_step }
+import ./description { ButtonSize, Metrics, largest_first, max_items, max_step }
 import ./runs { Choice, Run, command_count_of }
+import ./turns { Turn, shrinking_turn }
 
 // The sizes that a run may take for now.
 pub data SizeRange { largest: ButtonSize, smallest: ButtonSize }
@@ -16,14 +17,14 @@ pub fn SizeRange.has(self, size: ButtonSize) -> Bool {
 pub data Pick { size: ButtonSize, starts_column: Bool }
 
 // Lower is better. Of two stackings that are equally wide, the better one has larger buttons, or
-// failing that, has its larger buttons on more important commands, or else further to the left.
+// failing that, gives up what has the earlier turn, or else keeps larger buttons on the left.
 data Cost {
   width: Int = 0,
   sizes_lost: Int = 0,
 
   // These have an item for each size that a command loses, and a plan has the highest item first.
   // They're ranks, so they aren't added up: no sum of low ones outweighs a higher one.
-  importances: List<Int> = [],
+  turns: List<Turn> = [],
   places_from_right: List<Int> = [],
 }
 
@@ -92,7 +93,7 @@ fn best_plans(runs: [Run], ranges: [SizeRange], metrics: Metrics) -> List<Plan> 
       cost = Cost {
         width: column.width + metrics.column_gap + rest.width,
         sizes_lost: column.sizes_lost + rest.sizes_lost,
-        importances: (column.importances + rest.importances).sorted().reversed(),
+        turns: (column.turns + rest.turns).sorted().reversed(),
         places_from_right: column.places_from_right + rest.places_from_right,
       }
 
@@ -134,8 +135,12 @@ fn column_cost(runs: [Run], ranges: [SizeRange], from_right: Int) -> Cost? {
     lost = (ranges[at].largest.rank - size.rank) * run.command_count
     prove 0 <= lost <= 2 * run.command_count
     cost.sizes_lost += lost
-    cost.importances.grow_by(lost, run.importance)
     cost.places_from_right.grow_by(lost, from_right - at)
+    for step in largest_first {
+      if size.rank <= step.rank < ranges[at].largest.rank {
+        cost.turns.grow_by(run.command_count, shrinking_turn(run.importance, step))
+      }
+    }
   }
 
   cost
