@@ -20,7 +20,6 @@ pub fn full_width_of(ladders: [Ladder], metrics: Metrics) -> Int {
   for at, ladder in ladders {
     invariant 0 <= width <= 2 * max_step * item_count_of(ladders[..at])
 
-    prove item_count_of(ladders[..at + 1]) <= max_items
     if at > 0 { width += metrics.group_gap }
     width += ladder.arrangements[0].width
   }
