@@ -10,9 +10,22 @@
   Otherwise importance decides, so that Paste can stay large while Cut becomes an icon. Folding is
   always last.
 - **How much is "real width"?** Taken as at least one unit of the whole bar's width, which has to
-  come out of something that's shown, and not out of empty space.
+  come out of something that's shown, and not out of empty space. So a step can cost much and save
+  little: under a caption of 69, a column of 70 loses all its labels to save 1. That caption then
+  stays until more important commands have shrunk, where one of 70 would have gone with the labels.
+  The alternative is a least saving, set by the caller.
 - **What if the narrowest bar is still too wide?** It's returned with its true width, for the caller
   to scroll or clip, since no command may be dropped.
+- **May an early step rule out a narrower arrangement later?** Taken as yes: each saving is taken when
+  its turn comes, and no command grows back. Say A is 40 large or 79 medium, and a more important B is
+  40, 60 or 20 small. With no gaps they go from 80 to 79 and then fold, though a large A beside a small
+  B takes 60. About one in five random groups with realistic widths ends wider than it could, and so
+  folds sooner. The alternative is to skip such steps, which takes labels from important commands sooner.
+- **In a tie, do fewer losses beat less important ones?** Taken as yes: one important command shrinks
+  in place of two lesser ones, if it's due and the result is as narrow. The alternative is to let
+  importance decide first.
+- **May a long set of linked commands leave a column short?** Taken as no. Four that are 20, 20, 90
+  and 90 wide take 180 as three and one, where two and two would take 110.
 
 ## Rules that must always hold
 1. I can reach every command exactly once, on the bar or in a menu, in the order that it was given.

@@ -62,22 +62,25 @@ in any unit. **Metrics** sets the number of rows (1 to 3), their height, and the
 
 ## What gives way first
 1. Commands shrink, from the least important to the most. Among equals, large buttons are restacked
-   before labels are removed. A change that would save nothing waits until it would.
+   before labels are removed. A change that would save nothing waits until it would. If there are
+   two ways to make the same saving, the one that loses fewer sizes wins, and then this order decides.
 2. A group loses its caption when that's what keeps it wide.
 3. When nothing else is left, groups fold, the least important first. A group that's already as
    narrow as its menu button stays open.
 
 Linked commands use only the sizes that they all have, and stay in one column if it can hold them.
 A group, or a set of linked commands, is as important as its most important command. Since no step is
-ever undone, the last one isn't always the narrowest bar that could be made from scratch.
+ever undone, a group may fold, or the bar overflow, at a width where other sizes would have fit.
 
-For 10 groups of 10 commands, `Bar.new` takes about 0.4 ms, and `layout` 5 µs. The time and memory
-of `Bar.new` grow with the square of a group's size: one group of 1,000 commands takes 0.1 s.
+For 10 groups of 10 commands, `Bar.new` takes about 0.5 ms, and `layout` 5 µs. The time and memory
+of `Bar.new` grow with the square of a group's size: one group of 1,000 commands takes about 0.5 s
+and 30 MB. On contrived widths, the time can grow with the cube.
 
 ## What's proved
 `Bar.new` always ends, and never panics. It refuses a description only for the three faults above, and
 accepts every other. That's for up to a billion groups and commands in all: it checks that limit on
-every call, and panics beyond it.
+every call, and panics beyond it. The proof assumes that there's enough memory, and a single group of
+30,000 commands can need tens of gigabytes.
 
 These hold for every bar that it returns, at every width:
 - Every command appears exactly once, as a button or in its group's menu, in its original order.
@@ -109,6 +112,8 @@ its menu button was no narrower. The tests rule those out.
   that it may use. Every step of generated bars is compared with a model that tries every stacking
   (tests/model.tests), for up to three groups of six commands. Other tests look for anything that was
   given up while a lesser loss would have done.
+- Which commands give way in a tie, and that only the order of the importances matters. These are
+  tried on groups that are made to tie (tests/ties.tests).
 - That linked commands share a column.
 - That a reduction's `change` is the right kind, and that a refusal names a command that's at fault.
 - That buttons and captions are centered, and the exact heights of the bar, a caption and a menu button.

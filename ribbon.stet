@@ -57,7 +57,8 @@ pub type Bar {
   }
 
 // Works out every reduction. This takes time and memory that grow with the square of a group's
-// size. It takes at most a billion groups and commands in all, so that no width can overflow.
+// size, or at worst time that grows with its cube. It takes at most a billion groups and commands
+// in all, so that no width can overflow.
 pub fn Bar.new(groups: [Group], metrics: Metrics = Metrics {}) -> Bar fails InvalidCommand {
   require groups.sum(group => group.commands.size + 1) <= description.max_items
   claim never panics
