@@ -2,7 +2,8 @@
 //
 // The runs are permitted to shrink, one size at a time and the least important first. A run
 // doesn't shrink until that saves width, which may have to wait until its neighbors may too.
-import ./columns { Columns, columns_of }
+import ./blocks { Block }
+import ./columns { columns_of, is_in_columns }
 import ./description { ButtonSize, Group, InvalidCommand, Metrics, can_take, max_items, max_step }
 import ./runs { Run, run_at, runs_of }
 import ./stacking { SizeRange, can_be_stacked, narrowest }
@@ -10,7 +11,7 @@ import ./turns {
   Turn, caption_stage, folding_stage, opening_stage, shrinking_stage, shrinking_turn,
 }
 
-pub data Open { columns: Columns, has_caption: Bool }
+pub data Open { block: Block, has_caption: Bool }
 pub type Form = open(Open) | folded
 
 // The width includes the group's padding, and the turn is when the group takes this form.
@@ -41,7 +42,7 @@ fn arrangements_of(group: Group, metrics: Metrics) -> List<Arrangement> {
     runs.map(run => SizeRange { largest: run.choices[0].size, smallest: run.choices[0].size })
   largest = narrowest(runs, ranges, metrics)
   var open = Open {
-    columns: columns_of(group.commands, largest, metrics),
+    block: columns_of(group.commands, largest, metrics),
     has_caption: group.caption_width is not none,
   }
 
@@ -57,24 +58,24 @@ fn arrangements_of(group: Group, metrics: Metrics) -> List<Arrangement> {
     invariant found.size > 0 and is_ladder(found, group, metrics)
     invariant found[0].form.is_full(group)
     invariant may_follow(found, :open(open), group, metrics)
-    invariant every at, slot in open.columns.slots {
+    invariant every at, slot in open.block.slots {
       ranges.get(run_at(group.commands, at)) is some(range) and range.largest.rank <= slot.size.rank
     }
 
     ranges[permit.run].smallest = permit.size
     picks = narrowest(runs, ranges, metrics)
     columns = columns_of(group.commands, picks, metrics)
-    if columns.width >= open.columns.width { continue }
+    if columns.width >= open.block.width { continue }
 
     // The caption goes first if it would leave this change with nothing to save.
-    if shown_caption_width(open, group) >= open.columns.width {
+    if shown_caption_width(open, group) >= open.block.width {
       open.has_caption = false
       add_if_narrower(edit found, :open(open), permit.turn, group, metrics)
     }
 
     for at, pick in picks { ranges[at].largest = pick.size }
 
-    open.columns = columns
+    open.block = columns
     add_if_narrower(edit found, :open(open), permit.turn, group, metrics)
   }
 
@@ -108,7 +109,7 @@ fn add_if_narrower(
   claim if old form is :folded { ends_narrow(found, group, metrics) }
 
   width = 2 * metrics.group_padding + match form {
-    :open(open) => max(open.columns.width, shown_caption_width(open, group))
+    :open(open) => max(open.block.width, shown_caption_width(open, group))
     :folded => group.menu_width
   }
 
@@ -188,7 +189,7 @@ spec fn is_ladder(arrangements: [Arrangement], group: Group, metrics: Metrics) -
 // It shows any caption, and each command at the largest size that it can take.
 pub spec fn Form.is_full(self, group: Group) -> Bool {
   :open(open) = self else return false
-  open.has_caption == (group.caption_width is not none) and every at, slot in open.columns.slots {
+  open.has_caption == (group.caption_width is not none) and every at, slot in open.block.slots {
     every size: ButtonSize {
       if can_take(size, group.commands, at) { size.rank <= slot.size.rank }
     }
@@ -207,7 +208,7 @@ spec fn may_follow(found: [Arrangement], form: Form, group: Group, metrics: Metr
 pub spec fn Arrangement.is_sound(self, group: Group, metrics: Metrics) -> Bool {
   room = @width - 2 * metrics.group_padding
   @form.is_sound(group, metrics) and match @form {
-    :open(open) => room == max(open.columns.width, shown_caption_width(open, group))
+    :open(open) => room == max(open.block.width, shown_caption_width(open, group))
     :folded => room == group.menu_width
   }
 }
@@ -215,18 +216,15 @@ pub spec fn Arrangement.is_sound(self, group: Group, metrics: Metrics) -> Bool {
 spec fn Form.is_sound(self, group: Group, metrics: Metrics) -> Bool {
   :open(open) = self else return true
   (if open.has_caption { group.caption_width is not none })
-    and open.columns.width <= group.commands.size * max_step
-    and open.columns.suits(group.commands)
-    and open.columns.is_tidy(metrics)
-    and open.columns.is_packed(metrics)
+    and open.block.width <= group.commands.size * max_step
+    and open.block.suits(group.commands)
+    and is_in_columns(open.block, metrics)
 }
 
 pub spec fn Form.is_no_larger_than(self, other: Form) -> Bool {
   :open(narrow) = self else return true
   :open(wide) = other else return false
   (if narrow.has_caption { wide.has_caption })
-    and narrow.columns.slots.size == wide.columns.slots.size
-    and every at, slot in narrow.columns.slots {
-      slot.size.rank <= wide.columns.slots[at].size.rank
-    }
+    and narrow.block.slots.size == wide.block.slots.size
+    and every at, slot in narrow.block.slots { slot.size.rank <= wide.block.slots[at].size.rank }
 }

@@ -16,7 +16,7 @@ fn ladder(take commands: List<Command>, caption_width: u8? = none) -> List<Text>
 fn describe(arrangement: Arrangement) -> Text {
   :open(open) = arrangement.form else return "{arrangement.width} folded"
   var text = "{arrangement.width}"
-  for slot in open.columns.slots {
+  for slot in open.block.slots {
     if slot.row == 0 { text.add(" ") }
     text.add(slot.size.name.first_bytes(1))
   }

@@ -1,3 +1,5 @@
+import ./description { ButtonSize }
+
 test "buttons go down a column, and the next column clears the widest" {
   commands = [
     Command { id: "cut", medium: 60 },

@@ -1,6 +1,6 @@
 // What the caller draws: a rectangle for each part of the bar, and the contents of each menu.
 import ./arrangements { Arrangement, Form }
-import ./columns { Columns, Slot, width_of }
+import ./blocks { Block, Slot, width_of }
 import ./description { ButtonSize, Command, Group, Metrics, can_take }
 
 // x and y are from the bar's top left corner.
@@ -40,12 +40,12 @@ pub fn place(
   bounds = Rect { x, y: 0, width: arrangement.width, height }
   content: Content = match arrangement.form {
     :open(open) => {
-      left = centered(open.columns.width, bounds)
-      buttons = buttons_of(group.commands, open.columns, left, metrics)
+      left = centered(open.block.width, bounds)
+      buttons = buttons_of(group.commands, open.block, left, metrics)
       prove every count in 0..=buttons.size {
-        span_of(buttons[..count]) == width_of(open.columns.slots[..count])
+        span_of(buttons[..count]) == width_of(open.block.slots[..count])
       } by {
-        spans_agree(buttons, open.columns.slots, count, left, metrics)
+        spans_agree(buttons, open.block.slots, count, left, metrics)
       }
 
       :buttons(buttons)
@@ -61,16 +61,16 @@ pub fn place(
   PlacedGroup { id: group.id, bounds, caption, content }
 }
 
-fn buttons_of(commands: [Command], columns: Columns, left: Int, metrics: Metrics) -> List<Button> {
-  claim result.size == columns.slots.size
+fn buttons_of(commands: [Command], block: Block, left: Int, metrics: Metrics) -> List<Button> {
+  claim result.size == block.slots.size
   claim every at, button in result {
     at < commands.size
       and button.id == commands[at].id
-      and button.fills(columns.slots[at], left, metrics)
+      and button.fills(block.slots[at], left, metrics)
   }
 
   var buttons = List<Button>()
-  for at, slot in columns.slots {
+  for at, slot in block.slots {
     bounds = Rect {
       x: left + slot.x,
       y: slot.row * metrics.row_height,
@@ -197,8 +197,8 @@ pub spec fn has_form(placed: PlacedGroup, form: Form) -> Bool {
   :buttons(buttons) = placed.content else return form is :folded
   form is :open(open)
     and open.has_caption == (placed.caption is not none)
-    and buttons.size == open.columns.slots.size
-    and every at, button in buttons { button.size == open.columns.slots[at].size }
+    and buttons.size == open.block.slots.size
+    and every at, button in buttons { button.size == open.block.slots[at].size }
 }
 
 // The groups stand side by side from x = 0, a gap apart and all of this height.

@@ -91,7 +91,7 @@ fn groups_in_turn(ladders: [Ladder]) -> List<Int> {
 
 fn change_between(before: Form, after: Form) -> Change {
   :open(open) = after else return :fold
-  if before is :open(wider) and wider.columns == open.columns { :remove_caption } else { :shrink }
+  if before is :open(wider) and wider.block == open.block { :remove_caption } else { :shrink }
 }
 
 spec fn item_count_of(ladders: [Ladder]) -> Int {
