@@ -16,6 +16,11 @@ pub spec fn Block.suits(self, commands: [Command]) -> Bool {
     }
 }
 
+pub spec fn Block.is_no_larger_than(self, other: Block) -> Bool {
+  @slots.size == other.slots.size
+    and every at, slot in @slots { slot.size.rank <= other.slots[at].size.rank }
+}
+
 // How far to the right the slots reach.
 pub spec fn width_of(slots: [Slot]) -> Int {
   last = slots.last() else return 0

@@ -1,0 +1,106 @@
+// Works out the blocks that a group's buttons go through, from the widest to the narrowest.
+//
+// The runs are permitted to shrink, one size at a time and the least important first. A run
+// doesn't shrink until that saves width, which may have to wait until its neighbors may too.
+import ./blocks { Block }
+import ./columns { columns_of, is_in_columns }
+import ./description { ButtonSize, Group, Metrics, can_take, max_items, max_step }
+import ./runs { Run, divide, run_at }
+import ./stacking { SizeRange, can_be_stacked, narrowest }
+import ./turns { Turn, opening_stage, shrinking_stage, shrinking_turn }
+
+// The turn is when the group's buttons take this block.
+pub data Step { block: Block, turn: Turn }
+
+pub fn column_steps(group: Group, runs: [Run], metrics: Metrics) -> List<Step> {
+  proved require group.commands.size <= max_items and divide(runs, group.commands)
+  claim never panics
+  claim are_steps_of(result, group, metrics)
+
+  var ranges =
+    runs.map(run => SizeRange { largest: run.choices[0].size, smallest: run.choices[0].size })
+  largest = columns_of(group.commands, narrowest(runs, ranges, metrics), metrics)
+  var steps: List<Step> = [Step { block: largest, turn: Turn { stage: opening_stage } }]
+  permits = permits_in_turn(runs)
+  for done, permit in permits {
+    invariant can_be_stacked(runs, ranges)
+    invariant every at in done..permits.size {
+      permits[at].size.rank <= ranges[permits[at].run].smallest.rank
+    }
+
+    invariant are_steps_of(steps, group, metrics)
+    invariant every at, slot in steps[steps.size - 1].block.slots {
+      ranges.get(run_at(group.commands, at)) is some(range) and range.largest.rank <= slot.size.rank
+    }
+
+    ranges[permit.run].smallest = permit.size
+    picks = narrowest(runs, ranges, metrics)
+    block = columns_of(group.commands, picks, metrics)
+    if block.width >= last_width(steps) { continue }
+    for at, pick in picks { ranges[at].largest = pick.size }
+    steps.push(Step { block, turn: permit.turn })
+  }
+
+  steps
+}
+
+fn last_width(steps: [Step]) -> Int { steps[steps.size - 1].block.width }
+
+// Permission for a run to take a smaller size.
+data Permit { run: Int, size: ButtonSize, turn: Turn }
+
+// Among equals, the run on the right goes first.
+fn permits_in_turn(runs: [Run]) -> List<Permit> {
+  proved require every run in runs { run.is_sound() }
+  claim never panics
+  claim every permit in result { permit.is_for(runs) }
+  claim every at, permit in result {
+    every earlier in 0..at {
+      if result[earlier].run == permit.run { permit.size.rank <= result[earlier].size.rank }
+    }
+  }
+
+  var permits = List<Permit>()
+  for at, run in reverse runs {
+    for choice in run.choices[1..] {
+      turn = shrinking_turn(run.importance, choice.size)
+      permits.push(Permit { run: at, size: choice.size, turn })
+    }
+  }
+
+  permits.sort_by(permit => permit.turn)
+  permits
+}
+
+// It names one of the runs, and a size of that run's other than the largest.
+spec fn Permit.is_for(self, runs: [Run]) -> Bool {
+  runs.get(@run) is some(run)
+    and run.choices.size > 0
+    and run.has(@size)
+    and @size.rank < run.choices[0].size.rank
+    and @turn
+      == Turn { stage: shrinking_stage, importance: run.importance, removes_label: @size is :small }
+}
+
+// The first step gives nothing up, and no step has a larger command than the one before it.
+pub spec fn are_steps_of(steps: [Step], group: Group, metrics: Metrics) -> Bool {
+  steps.size > 0
+    and has_largest_sizes(steps[0].block, group)
+    and (every step in steps { is_block_of(step.block, group, metrics) })
+    and every at in 1..steps.size { steps[at].block.is_no_larger_than(steps[at - 1].block) }
+}
+
+pub spec fn is_block_of(block: Block, group: Group, metrics: Metrics) -> Bool {
+  block.width <= group.commands.size * max_step
+    and block.suits(group.commands)
+    and is_in_columns(block, metrics)
+}
+
+// Each command is at the largest size that it can take.
+pub spec fn has_largest_sizes(block: Block, group: Group) -> Bool {
+  every at, slot in block.slots {
+    every size: ButtonSize {
+      if can_take(size, group.commands, at) { size.rank <= slot.size.rank }
+    }
+  }
+}
