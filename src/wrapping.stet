@@ -1,0 +1,45 @@
+// Finds the narrowest way to break a row group's strips into rows, without changing their order.
+//
+// If strips can fit within a width at all, they do so when each row takes as many as it can. So the
+// search is for the least width at which that works.
+import ./description { Length, RowCount }
+import ./runs { Choice }
+
+// Returns the position of the strip that starts each row after the first.
+pub fn narrowest_breaks(strips: [Choice], rows: RowCount, gap: Length) -> List<Int> {
+  limit = least_width(strips, rows, gap)
+  var breaks = List<Int>(), end = 0
+  for _ in 1..rows {
+    end = row_end(strips, end, limit, gap)
+    if end < strips.size { breaks.push(end) }
+  }
+
+  breaks
+}
+
+fn least_width(strips: [Choice], rows: RowCount, gap: Length) -> Int {
+  var low = 0, high = Int.max_value()
+  while low < high {
+    middle = low + (high - low) / 2
+    if fit_within(middle, strips, rows, gap) { high = middle } else { low = middle + 1 }
+  }
+
+  low
+}
+
+fn fit_within(limit: Int, strips: [Choice], rows: RowCount, gap: Length) -> Bool {
+  var end = 0
+  for _ in 0..rows { end = row_end(strips, end, limit, gap) }
+  end == strips.size
+}
+
+// Returns the position of the first strip that a row from `start` has no room for.
+fn row_end(strips: [Choice], start: Int, limit: Int, gap: Length) -> Int {
+  var room = limit
+  for at in start..strips.size {
+    if strips[at].width > room { return at }
+    room = room - strips[at].width - gap
+  }
+
+  strips.size
+}
