@@ -2,8 +2,8 @@
 // steps that its buttons take, the loss of its caption, and its fold.
 import ./blocks { Block }
 import ./description { Group, InvalidCommand, Metrics, max_items }
-import ./runs { runs_of }
-import ./steps { column_steps, has_largest_sizes, is_block_of }
+import ./runs { runs_of, strips_of }
+import ./steps { column_steps, has_largest_sizes, is_block_of, row_steps }
 import ./turns { Turn, caption_stage, folding_stage }
 
 pub data Open { block: Block, has_caption: Bool }
@@ -32,8 +32,13 @@ fn arrangements_of(group: Group, metrics: Metrics) -> List<Arrangement> {
     result[0].form.is_full(group) and ends_narrow(result, group, metrics)
   }
 
-  runs = runs_of(group, metrics)
-  steps = column_steps(group, runs, metrics)
+  runs = if group.is_in_rows() { strips_of(group) } else { runs_of(group, metrics) }
+  steps = if group.starting_rows is some(rows) {
+    row_steps(group, runs, rows, metrics)
+  } else {
+    column_steps(group, runs, metrics)
+  }
+
   spec planned = steps
   var open = Open { block: steps[0].block, has_caption: group.caption_width is not none }
   var found = List<Arrangement>()

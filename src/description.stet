@@ -54,7 +54,13 @@ pub data Group {
 
   // The width of the caption under the buttons, if the group has one.
   caption_width: Length? = none,
+
+  // Makes this a row group, whose buttons run in rows and not in columns. It starts with this many
+  // rows, or with the bar's if those are fewer.
+  starting_rows: RowCount? = none,
 }
+
+pub fn Group.is_in_rows(self) -> Bool { @starting_rows is not none }
 
 // Its first command isn't linked, and each command has a size that it can take.
 pub spec fn Group.is_valid(self) -> Bool {
@@ -108,6 +114,7 @@ pub table Reason  | explanation: Str {
   no_size         | "has no size"
   no_shared_size  | "has no size in common with the commands that it's linked to"
   nothing_to_link | "is linked to the previous command, but is the first in its group"
+  only_large      | "can only be large, but is in a group that runs in rows"
 }
 
 InvalidCommand is Shown {

@@ -2,6 +2,7 @@
 import ./arrangements { Arrangement, Form }
 import ./blocks { Block, Slot, width_of }
 import ./description { ButtonSize, Command, Group, Metrics, can_take }
+import ./rows { row_spacing }
 
 // x and y are from the bar's top left corner.
 pub data Rect { x: Int, y: Int, width: Int, height: Int }
@@ -41,7 +42,8 @@ pub fn place(
   content: Content = match arrangement.form {
     :open(open) => {
       left = centered(open.block.width, bounds)
-      buttons = buttons_of(group.commands, open.block, left, metrics)
+      spacing = if group.is_in_rows() { row_spacing(open.block, metrics) } else { 0 }
+      buttons = buttons_of(group.commands, open.block, left, spacing, metrics)
       prove every count in 0..=buttons.size {
         span_of(buttons[..count]) == width_of(open.block.slots[..count])
       } by {
@@ -61,7 +63,14 @@ pub fn place(
   PlacedGroup { id: group.id, bounds, caption, content }
 }
 
-fn buttons_of(commands: [Command], block: Block, left: Int, metrics: Metrics) -> List<Button> {
+// The spacing is the space above each row.
+fn buttons_of(
+  commands: [Command],
+  block: Block,
+  left: Int,
+  spacing: Int,
+  metrics: Metrics,
+) -> List<Button> {
   claim result.size == block.slots.size
   claim every at, button in result {
     at < commands.size
@@ -73,7 +82,7 @@ fn buttons_of(commands: [Command], block: Block, left: Int, metrics: Metrics) ->
   for at, slot in block.slots {
     bounds = Rect {
       x: left + slot.x,
-      y: slot.row * metrics.row_height,
+      y: spacing + slot.row * (metrics.row_height + spacing),
       width: slot.width,
       height: metrics.rows_taken(slot.size) * metrics.row_height,
     }

@@ -59,6 +59,22 @@ pub fn runs_of(group: Group, metrics: Metrics) -> List<Run> fails InvalidCommand
   runs
 }
 
+// A strip is a run in a row group. Its buttons touch, side by side, and are never large.
+pub fn strips_of(group: Group) -> List<Run> fails InvalidCommand {
+  var strips = runs_of(group, Metrics { rows: 1, column_gap: 0 })
+  for edit strip in strips { strip.choices.retain(choice => choice.size is not :large) }
+
+  var strips_begun = 0
+  for command in group.commands {
+    if not command.linked_to_previous { strips_begun += 1 }
+    if strips[strips_begun - 1].choices.is_empty() {
+      fail InvalidCommand { group: group.id, command: command.id, reason: :only_large }
+    }
+  }
+
+  strips
+}
+
 fn has_a_size(command: Command) -> Bool {
   largest_first.any(size => command.width_at(size) is not none)
 }

@@ -4,10 +4,12 @@
 // doesn't shrink until that saves width, which may have to wait until its neighbors may too.
 import ./blocks { Block }
 import ./columns { columns_of, is_in_columns }
-import ./description { ButtonSize, Group, Metrics, can_take, max_items, max_step }
-import ./runs { Run, divide, run_at }
+import ./description { ButtonSize, Group, Metrics, RowCount, can_take, max_items, max_step }
+import ./rows { rows_of }
+import ./runs { Choice, Run, divide, run_at }
 import ./stacking { SizeRange, can_be_stacked, narrowest }
 import ./turns { Turn, opening_stage, shrinking_stage, shrinking_turn }
+import ./wrapping { narrowest_breaks }
 
 // The turn is when the group's buttons take this block.
 pub data Step { block: Block, turn: Turn }
@@ -42,6 +44,22 @@ pub fn column_steps(group: Group, runs: [Run], metrics: Metrics) -> List<Step> {
   }
 
   steps
+}
+
+pub fn row_steps(
+  group: Group,
+  strips: [Run],
+  starting_rows: RowCount,
+  metrics: Metrics,
+) -> List<Step> {
+  shown = strips.map(strip => strip.choices[0])
+  largest = wrapped(group, shown, min(starting_rows, metrics.rows), metrics)
+  [Step { block: largest, turn: Turn { stage: opening_stage } }]
+}
+
+fn wrapped(group: Group, strips: [Choice], rows: RowCount, metrics: Metrics) -> Block {
+  gap = metrics.column_gap
+  rows_of(group.commands, strips, narrowest_breaks(strips, rows, gap), gap)
 }
 
 fn last_width(steps: [Step]) -> Int { steps[steps.size - 1].block.width }
