@@ -7,6 +7,8 @@ pub data Slot { size: ButtonSize, x: Int, row: Int, width: PositiveLength }
 // Has a slot for each command, in their order.
 pub data Block { slots: List<Slot>, width: Int }
 
+pub fn Block.sizes(self) -> List<ButtonSize> { @slots.map(slot => slot.size) }
+
 // Each command has a slot in one of its own sizes, and linked commands have the same size.
 pub spec fn Block.suits(self, commands: [Command]) -> Bool {
   @slots.size == commands.size

@@ -3,8 +3,9 @@ import ./arrangements { Form, Ladder }
 import ./description { Metrics, max_items, max_step }
 import ./turns { Turn }
 
-// `shrink` restacks buttons or removes their labels, and may take the caption with them.
-pub type Change = shrink | remove_caption | fold
+// `shrink` restacks buttons or removes their labels, and `rewrap` gives a row group another row.
+// Either may take the caption with it.
+pub type Change = shrink | remove_caption | fold | rewrap
 
 // Moves the group at this position on to its next arrangement, which leaves the bar this wide.
 pub data Reduction { group: Int, change: Change, width: Int }
@@ -91,7 +92,11 @@ fn groups_in_turn(ladders: [Ladder]) -> List<Int> {
 
 fn change_between(before: Form, after: Form) -> Change {
   :open(open) = after else return :fold
-  if before is :open(wider) and wider.block == open.block { :remove_caption } else { :shrink }
+  if before is :open(wider) and wider.block.sizes() == open.block.sizes() {
+    if wider.block == open.block { :remove_caption } else { :rewrap }
+  } else {
+    :shrink
+  }
 }
 
 spec fn item_count_of(ladders: [Ladder]) -> Int {

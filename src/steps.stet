@@ -53,8 +53,19 @@ pub fn row_steps(
   metrics: Metrics,
 ) -> List<Step> {
   shown = strips.map(strip => strip.choices[0])
-  largest = wrapped(group, shown, min(starting_rows, metrics.rows), metrics)
-  [Step { block: largest, turn: Turn { stage: opening_stage } }]
+  first_rows = min(starting_rows, metrics.rows)
+  largest = wrapped(group, shown, first_rows, metrics)
+  var steps: List<Step> = [Step { block: largest, turn: Turn { stage: opening_stage } }]
+
+  // A rewrap has the turn of restacking a large button, which is before any of these labels go.
+  least_importance = strips.map(strip => strip.importance).min() else return steps
+  for rows in first_rows + 1..metrics.rows + 1 {
+    block = wrapped(group, shown, rows, metrics)
+    if block.width >= last_width(steps) { continue }
+    steps.push(Step { block, turn: shrinking_turn(least_importance, :medium) })
+  }
+
+  steps
 }
 
 fn wrapped(group: Group, strips: [Choice], rows: RowCount, metrics: Metrics) -> Block {

@@ -1,5 +1,5 @@
 // Worked examples of row groups.
-import ribbon { Bar, Command, Group, InvalidCommand, Metrics, RowCount }
+import ribbon { Bar, Command, Group, InvalidCommand, Length, Metrics, PositiveLength, RowCount }
 
 fn icon(id: Str, linked_to_previous: Bool = false) -> Command {
   Command { id, small: 24, linked_to_previous }
@@ -81,7 +81,81 @@ test "the height is shared among the rows in use, which may be fewer than those 
 
 test "an empty row group is like any empty group" {
   empty = Group { ..in_rows(each(1, 2, 3), []), caption_width: each(none, some(50)) }
-  (bar, in_columns) = (Bar.new([empty]), Bar.new([Group { ..empty, starting_rows: none }]))
-  expect bar.reductions == in_columns.reductions
-  for width in [0, 1000] { expect bar.layout(width) == in_columns.layout(width) }
+  (bar, plain) = (Bar.new([empty]), Bar.new([Group { ..empty, starting_rows: none }]))
+  expect bar.reductions == plain.reductions
+  for width in [0, 1000] { expect bar.layout(width) == plain.layout(width) }
+}
+
+test "a word processor's Font group takes a third row, and then folds" {
+  commands = [
+    Command { id: "Face", medium: 130 },
+    Command { id: "Size", medium: 48, linked_to_previous: true },
+    icon("Grow"),
+    icon("Shrink", true),
+    icon("Bold"),
+    icon("Italic", true),
+    icon("Underline", true),
+    icon("Strike"),
+    icon("Sub", true),
+    icon("Super", true),
+    icon("Highlight"),
+    icon("Color"),
+  ]
+
+  bar = Bar.new([Group { ..in_rows(2, commands), menu_width: 48 }])
+  expect sequence(bar) == "236, rewrap 0 to 186, fold 0 to 56"
+  expect places(bar, 236)
+    == [4, 134, 184, 208].map(x => (x, 8)) + [4, 28, 52, 78, 102, 126, 152, 178].map(x => (x, 40))
+  expect places(bar, 186)
+    == [4, 134].map(x => (x, 0))
+      + [4, 28, 54, 78, 102].map(x => (x, 24))
+      + [4, 28, 52, 78, 104].map(x => (x, 48))
+}
+
+test "a group takes one more row at a time" {
+  bar = Bar.new([in_rows(1, icons(5))])
+  expect sequence(bar) == "136, rewrap 0 to 84, rewrap 0 to 58, fold 0 to 48"
+  expect places(bar, 84) == [(4, 8), (30, 8), (56, 8), (4, 40), (30, 40)]
+  expect places(bar, 58) == [(4, 0), (30, 0), (4, 24), (30, 24), (4, 48)]
+}
+
+fn labeled(medium: PositiveLength, importance: Int = 0) -> Command {
+  Command { id: "labeled", medium, small: 24, importance }
+}
+
+fn in_columns(take commands: List<Command>) -> Group {
+  Group { id: "columns", commands, menu_width: 40 }
+}
+
+test "a rewrap has the turn of restacking a button as important as the least important strip" {
+  bar = Bar.new([
+    in_rows(1, [Command { ..icon("a"), importance: 1 }, Command { ..icon("b"), importance: 5 }]),
+    in_columns([labeled(60)]),
+    in_columns([labeled(60, importance: 1)]),
+  ])
+
+  expect sequence(bar) == "196, shrink 1 to 160, rewrap 0 to 134, shrink 2 to 98"
+}
+
+test "among equals, the group on the right is rewrapped or restacked first" {
+  rows = Group { ..in_rows(1, icons(3)), menu_width: 99 }
+  columns = in_columns(List.filled(2, Command { id: "big", large: 30, medium: 40 }))
+  expect sequence(Bar.new([rows, columns, rows]))
+    == "240, rewrap 2 to 214, rewrap 2 to 188, shrink 1 to 166, rewrap 0 to 140, rewrap 0 to 114"
+}
+
+fn captioned_icons(caption_width: Length) -> Bar {
+  Bar.new([Group { ..in_rows(1, icons(4)), caption_width }])
+}
+
+test "a caption that would leave a rewrap nothing to save goes first" {
+  expect sequence(captioned_icons(120))
+    == "128, remove_caption 0 to 110, rewrap 0 to 58, fold 0 to 48"
+  expect sequence(captioned_icons(102)) == "110, rewrap 0 to 58, fold 0 to 48"
+}
+
+test "a caption that leaves a rewrap something to save stays, with the block centered on it" {
+  bar = captioned_icons(80)
+  expect sequence(bar) == "110, rewrap 0 to 88, remove_caption 0 to 58, fold 0 to 48"
+  expect places(bar, 88) == [(19, 8), (45, 8), (19, 40), (45, 40)]
 }
