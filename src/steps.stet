@@ -9,7 +9,7 @@ import ./rows { rows_of }
 import ./runs { Choice, Run, divide, run_at }
 import ./stacking { SizeRange, can_be_stacked, narrowest }
 import ./turns { Turn, opening_stage, shrinking_stage, shrinking_turn }
-import ./wrapping { narrowest_breaks }
+import ./wrapping { fit_within, keep_labels, narrowest_breaks }
 
 // The turn is when the group's buttons take this block.
 pub data Step { block: Block, turn: Turn }
@@ -46,13 +46,14 @@ pub fn column_steps(group: Group, runs: [Run], metrics: Metrics) -> List<Step> {
   steps
 }
 
+// A row group takes more rows first, and then loses labels.
 pub fn row_steps(
   group: Group,
   strips: [Run],
   starting_rows: RowCount,
   metrics: Metrics,
 ) -> List<Step> {
-  shown = strips.map(strip => strip.choices[0])
+  var shown = strips.map(strip => strip.choices[0])
   first_rows = min(starting_rows, metrics.rows)
   largest = wrapped(group, shown, first_rows, metrics)
   var steps: List<Step> = [Step { block: largest, turn: Turn { stage: opening_stage } }]
@@ -63,6 +64,18 @@ pub fn row_steps(
     block = wrapped(group, shown, rows, metrics)
     if block.width >= last_width(steps) { continue }
     steps.push(Step { block, turn: shrinking_turn(least_importance, :medium) })
+  }
+
+  // `least` has each strip at its narrowest, given the labels that are due so far.
+  var least = copy shown, due = List<Int>()
+  for permit in permits_in_turn(strips) {
+    small = strips[permit.run].choices[1]
+    if small.width >= shown[permit.run].width { continue }
+    least[permit.run] = small
+    due.push(permit.run)
+    if not fit_within(last_width(steps) - 1, least, metrics.rows, metrics.column_gap) { continue }
+    shown = keep_labels(shown, least, due, metrics.rows, metrics.column_gap)
+    steps.push(Step { block: wrapped(group, shown, metrics.rows, metrics), turn: permit.turn })
   }
 
   steps

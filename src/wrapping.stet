@@ -17,6 +17,26 @@ pub fn narrowest_breaks(strips: [Choice], rows: RowCount, gap: Length) -> List<I
   breaks
 }
 
+// Returns strips that make as narrow a block as `least` does, but stay as they're `shown` wherever
+// they can. `due` has the positions of those that may differ, and the last has the first claim.
+pub fn keep_labels(
+  shown: [Choice],
+  least: [Choice],
+  due: [Int],
+  rows: RowCount,
+  gap: Length,
+) -> List<Choice> {
+  limit = least_width(least, rows, gap)
+  var strips = copy least
+  for at in reverse due {
+    if shown[at] == least[at] { continue }
+    strips[at] = shown[at]
+    if not fit_within(limit, strips, rows, gap) { strips[at] = least[at] }
+  }
+
+  strips
+}
+
 fn least_width(strips: [Choice], rows: RowCount, gap: Length) -> Int {
   var low = 0, high = Int.max_value()
   while low < high {
@@ -27,7 +47,7 @@ fn least_width(strips: [Choice], rows: RowCount, gap: Length) -> Int {
   low
 }
 
-fn fit_within(limit: Int, strips: [Choice], rows: RowCount, gap: Length) -> Bool {
+pub fn fit_within(limit: Int, strips: [Choice], rows: RowCount, gap: Length) -> Bool {
   var end = 0
   for _ in 0..rows { end = row_end(strips, end, limit, gap) }
   end == strips.size

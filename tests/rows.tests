@@ -159,3 +159,44 @@ test "a caption that leaves a rewrap something to save stays, with the block cen
   expect sequence(bar) == "110, rewrap 0 to 88, remove_caption 0 to 58, fold 0 to 48"
   expect places(bar, 88) == [(19, 8), (45, 8), (19, 40), (45, 40)]
 }
+
+test "a label that costs nothing is kept, though it came due first" {
+  commands = [labeled(80, importance: 1), labeled(40), Command { id: "C", medium: 50 }]
+  bar = Bar.new([in_rows(3, commands)])
+  expect sequence(bar) == "88, shrink 0 to 58, fold 0 to 48"
+  expect (sizes(bar, 58), places(bar, 58)) == ("smm", [(4, 0), (4, 24), (4, 48)])
+}
+
+test "labels go after the rewrap, from the least important, and the rows are broken afresh" {
+  commands = [0, 1, 2].map(importance => labeled(60, importance))
+  bar = Bar.new([Group { ..in_rows(1, commands), menu_width: 200 }], Metrics { rows: 2 })
+  expect sequence(bar) == "192, rewrap 0 to 130, shrink 0 to 94, shrink 0 to 68, shrink 0 to 58"
+  expect [192, 130, 94, 68, 58].map(width => sizes(bar, width))
+    == ["mmm", "mmm", "smm", "ssm", "sss"]
+  expect places(bar, 192) == [(4, 12), (66, 12), (128, 12)]
+  expect places(bar, 130) == [(4, 0), (66, 0), (4, 24)]
+}
+
+test "a shrink may use a row that a rewrap had no use for" {
+  bar = Bar.new([in_rows(1, [labeled(60), icon("b"), icon("c")])])
+  expect sequence(bar) == "120, rewrap 0 to 68, shrink 0 to 32"
+  expect places(bar, 32) == [(4, 0), (4, 24), (4, 48)]
+}
+
+test "of two due labels that could each be kept, the one that came due last is" {
+  // The top row has to lose 26 once the third label goes, and either of its own would do.
+  for (left, right, expected) in [(1, 0, "mss"), (0, 1, "sms"), (0, 0, "mss")] {
+    wide = Command { id: "wide", medium: 102, small: 76, importance: 2 }
+    group = in_rows(2, [labeled(50, left), labeled(50, right), wide])
+    bar = Bar.new([group], Metrics { rows: 2 })
+    expect sequence(bar) == "110, shrink 0 to 84, fold 0 to 48"
+    expect sizes(bar, 84) == expected
+  }
+}
+
+test "a strip that's no narrower when it's small keeps its label, and hides no other saving" {
+  odd = Command { id: "odd", medium: 20, small: each(20, 90) }
+  bar = Bar.new([in_rows(1, [labeled(60), odd])], Metrics { rows: 1 })
+  expect sequence(bar) == "90, shrink 0 to 54, fold 0 to 48"
+  expect sizes(bar, 54) == "sm"
+}
