@@ -1,6 +1,6 @@
 // Makes valid groups from generated values. Their numbers are small, so that ties are common, and
 // any size of a command may be its widest.
-import ./description { ButtonSize, Command, Group }
+import ./description { ButtonSize, Command, Group, RowCount }
 
 pub type SmallWidth = Int where 1 <= it <= 30
 pub type Importance = Int where -1 <= it <= 2
@@ -20,13 +20,16 @@ pub data GroupSample {
   caption_width: SmallWidth?,
 } where commands.size <= 12
 
-// A command is linked as its sample wants, unless that would leave its run with no size.
-pub fn group_of(sample: GroupSample, id: Str) -> Group {
+// A command is linked as its sample wants, unless that would leave its run with no size. In a row
+// group, one that would only be large can be small too.
+pub fn group_of(sample: GroupSample, id: Str, starting_rows: RowCount? = none) -> Group {
   var commands = List<Command>(), run_sizes = List<ButtonSize>()
   for at, command in sample.commands {
     missing = command.missing_sizes
-    sizes = ButtonSize.all.filter(size => missing.0 != size and missing.1 != size)
-    shared = run_sizes.filter(size => sizes.has(size))
+    var sizes = ButtonSize.all.filter(size => missing.0 != size and missing.1 != size)
+    if starting_rows is not none and sizes == [:large] { sizes.push(:small) }
+    shared =
+      run_sizes.filter(size => sizes.has(size) and (starting_rows is none or size is not :large))
     linked_to_previous = command.wants_link and not shared.is_empty()
     commands.push(Command {
       id: "{id}.{at}",
@@ -40,5 +43,11 @@ pub fn group_of(sample: GroupSample, id: Str) -> Group {
     run_sizes = if linked_to_previous { shared } else { sizes }
   }
 
-  Group { id, commands, menu_width: sample.menu_width, caption_width: sample.caption_width }
+  Group {
+    id,
+    commands,
+    menu_width: sample.menu_width,
+    caption_width: sample.caption_width,
+    starting_rows,
+  }
 }

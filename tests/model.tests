@@ -1,6 +1,7 @@
 // A slow, plain model of how a bar collapses, written from README.md and NOTES.md. It shares no
 // code with the package: it tries every stacking, and works on the whole bar at once.
 import ribbon { ButtonSize, Command, Group, Metrics }
+import ./row_model { Strip, Wrapping, best_with_labels_due, best_wrapping }
 
 // Commands that change size together, and the sizes that they may have for now.
 pub data Linked { commands: List<Command>, permitted: List<ButtonSize> }
@@ -100,16 +101,35 @@ pub fn best_stacking(sets: [Linked], metrics: Metrics) -> Stacking {
   }) else panic("each set has a permitted size")
 }
 
-// What a user sees of a group: its buttons' sizes, column by column, and its width with padding.
-pub data Picture { columns: List<List<ButtonSize>>, has_caption: Bool, is_folded: Bool, width: Int }
+// What a user sees of a group: its buttons' sizes, column by column, and its width with padding. A
+// row group has no columns, and has its buttons' sizes and places instead.
+pub data Picture {
+  columns: List<List<ButtonSize>>,
+  in_rows: List<(ButtonSize, Int, Int)>,
+  has_caption: Bool,
+  is_folded: Bool,
+  width: Int,
+}
 
 // The whole bar, just after this change to this group.
 pub data Frame { change: Text, group: Int?, pictures: List<Picture> }
 
-data GroupState { sets: List<Linked>, stacking: Stacking, caption: Int?, menu: Int? = none }
+// An open group has a stacking or a wrapping, and the other is empty.
+data GroupState {
+  sets: List<Linked> = [],
+  stacking: Stacking = Stacking {},
+  wrapping: Wrapping = Wrapping { rows: [] },
+  due_labels: List<Int> = [],
+  caption: Int? = none,
+  menu: Int? = none,
+}
+
+fn GroupState.block_width(self, metrics: Metrics) -> Int {
+  max(@stacking.width(metrics), @wrapping.width(metrics))
+}
 
 fn GroupState.shown_width(self, metrics: Metrics) -> Int {
-  @menu else max(@stacking.width(metrics), @caption else 0)
+  @menu else max(@block_width(metrics), @caption else 0)
 }
 
 data Model { groups: List<GroupState>, metrics: Metrics, frames: List<Frame> = [] }
@@ -117,6 +137,7 @@ data Model { groups: List<GroupState>, metrics: Metrics, frames: List<Frame> = [
 fn Model.record(edit self, change: Str, group: Int?) {
   pictures = @groups.map(state => Picture {
     columns: state.stacking.columns.map(column => column.map(cell => cell.size)),
+    in_rows: state.wrapping.buttons(@metrics),
     has_caption: state.caption is not none,
     is_folded: state.menu is not none,
     width: state.shown_width(@metrics) + 2 * @metrics.group_padding,
@@ -126,7 +147,7 @@ fn Model.record(edit self, change: Str, group: Int?) {
 }
 
 fn Model.remove_caption_if_wider(edit self, group: Int) {
-  if @groups[group].caption is some(width) and width > @groups[group].stacking.width(@metrics) {
+  if @groups[group].caption is some(width) and width > @groups[group].block_width(@metrics) {
     @groups[group].caption = none
     @record("remove_caption", group)
   }
@@ -153,28 +174,80 @@ fn Model.shrink_if_narrower(edit self, group: Int) {
   @record("shrink", group)
 }
 
+fn Model.wrap_if_narrower(edit self, group: Int, best: Wrapping, change: Str) {
+  width = @groups[group].wrapping.width(@metrics)
+  if best.width(@metrics) >= width { return }
+  @remove_caption_if_wider(group)
+
+  edit state = @groups[group]
+  if state.caption == width { state.caption = none }
+  state.wrapping = best
+  @record(change, group)
+}
+
+// Makes the changes to a row group that are due at this importance and size.
+fn Model.give_way_in_rows(
+  edit self,
+  group: Int,
+  starting_rows: Int,
+  importance: Int,
+  size: ButtonSize,
+) {
+  sets = copy @groups[group].sets
+  if size is :medium and sets.map(set => set.importance()).min() == importance {
+    for rows in starting_rows + 1..=@metrics.rows {
+      best = best_wrapping(@groups[group].wrapping.strips(), rows, @metrics)
+      @wrap_if_narrower(group, best, "rewrap")
+    }
+  }
+
+  for at, set in reverse sets {
+    has_label = set.shared_sizes().has(:medium) and set.shared_sizes().has(:small)
+    if size is not :small or set.importance() != importance or not has_label { continue }
+    edit state = @groups[group]
+    state.due_labels.push(at)
+    best = best_with_labels_due(state.wrapping.strips(), state.due_labels, @metrics)
+    @wrap_if_narrower(group, best, "shrink")
+  }
+}
+
 fn Model.fold_if_narrower(edit self, group: Int, menu_width: Int) {
   if menu_width >= @groups[group].shown_width(@metrics) { return }
-  @groups[group] = GroupState { sets: [], stacking: Stacking {}, caption: none, menu: menu_width }
+  @groups[group] = GroupState { menu: menu_width }
   @record("fold", group)
+}
+
+fn opening_state(group: Group, metrics: Metrics) -> GroupState {
+  var sets = linked_sets(group)
+  if group.starting_rows is some(rows) {
+    strips = sets.map(set => Strip {
+      commands: set.commands,
+      size: if set.shared_sizes().has(:medium) { :medium } else { :small },
+    })
+
+    wrapping = best_wrapping(strips, min(rows, metrics.rows), metrics)
+    return GroupState { sets, wrapping, caption: group.caption_width }
+  }
+
+  for edit set in sets { set.permitted = [set.shared_sizes()[0]] }
+  stacking = best_stacking(sets, metrics)
+  GroupState { sets, stacking, caption: group.caption_width }
 }
 
 // Returns the full bar, and then the bar after each reduction.
 pub fn frames_of(groups: [Group], metrics: Metrics) -> List<Frame> {
-  var model = Model { groups: [], metrics }
-  for group in groups {
-    var sets = linked_sets(group)
-    for edit set in sets { set.permitted = [set.shared_sizes()[0]] }
-    stacking = best_stacking(sets, metrics)
-    model.groups.push(GroupState { sets, stacking, caption: group.caption_width })
-  }
-
+  var model = Model { groups: groups.map(group => opening_state(group, metrics)), metrics }
   model.record("none", none)
 
   importances = groups.flat_map(group => group.commands.map(command => command.importance))
   for importance in Set.of(importances).keys().sorted() {
     for size in [ButtonSize.medium, :small] {
       for group in reverse 0..groups.size {
+        if groups[group].starting_rows is some(rows) {
+          model.give_way_in_rows(group, rows, importance, size)
+          continue
+        }
+
         for at, set in reverse linked_sets(groups[group]) {
           if set.importance() != importance or not set.shared_sizes()[1..].has(size) { continue }
           model.groups[group].sets[at].permitted.push(size)

@@ -1,6 +1,6 @@
 // Checks what gives way first, and that each stacking on the way is the narrowest.
 import random
-import ribbon { Bar, ButtonSize, Group, Metrics, PlacedGroup, Reduction, RowCount }
+import ribbon { Bar, ButtonSize, Command, Group, Layout, Metrics, PlacedGroup, Reduction, RowCount }
 import ../src/samples { group_of, CommandSample, GroupSample }
 import ./model { Frame, Picture, best_stacking, due, frames_of, height_order, linked_sets }
 import ./ties
@@ -10,10 +10,15 @@ type SmallGroup = GroupSample where it.commands.size <= 6
 type Gap = Int where 0 <= it <= 3
 data SmallBar { groups: List<SmallGroup>, rows: RowCount, column_gap: Gap } where groups.size <= 3
 
-fn picture_of(placed: PlacedGroup) -> Picture {
-  var columns = List<List<ButtonSize>>()
+fn picture_of(placed: PlacedGroup, group: Group) -> Picture {
+  var columns = List<List<ButtonSize>>(), in_rows = List<(ButtonSize, Int, Int)>()
   if placed.content is :buttons(buttons) {
     for button in buttons {
+      if group.starting_rows is not none {
+        in_rows.push((button.size, button.bounds.x - buttons[0].bounds.x, button.bounds.y))
+        continue
+      }
+
       if button.bounds.y == 0 { columns.push([]) }
       columns[columns.size - 1].push(button.size)
     }
@@ -21,18 +26,23 @@ fn picture_of(placed: PlacedGroup) -> Picture {
 
   Picture {
     columns,
+    in_rows,
     has_caption: placed.caption is not none,
     is_folded: placed.content is :menu(_),
     width: placed.bounds.width,
   }
 }
 
+fn pictures_of(layout: Layout, groups: [Group]) -> List<Picture> {
+  List.filled_by(groups.size, at => picture_of(layout.groups[at], groups[at]))
+}
+
 fn expect_as_modeled(groups: [Group], metrics: Metrics) {
   bar = Bar.new(groups, metrics)
-  full = bar.layout(bar.full_width).groups.map(picture_of)
+  full = pictures_of(bar.layout(bar.full_width), groups)
   var frames: List<Frame> = [Frame { change: "none", group: none, pictures: full }]
   for reduction in bar.reductions {
-    pictures = bar.layout(reduction.width).groups.map(picture_of)
+    pictures = pictures_of(bar.layout(reduction.width), groups)
     frames.push(Frame { change: reduction.change.name, group: reduction.group, pictures })
   }
 
@@ -44,9 +54,20 @@ test "every step is the one that the model takes" (sample: SmallBar) {
   expect_as_modeled(groups, Metrics { rows: sample.rows, column_gap: sample.column_gap })
 }
 
+test "every step of a bar with row groups is the one that the model takes" (
+  sample: SmallBar,
+  starting_rows: [RowCount?; 3],
+) {
+  groups = List.filled_by(
+    sample.groups.size,
+    at => group_of(sample.groups[at], "group", starting_rows[at]),
+  )
+  expect_as_modeled(groups, Metrics { rows: sample.rows, column_gap: sample.column_gap })
+}
+
 // Generated samples are mostly short, so these are full. Their widths are ordered as real buttons'
 // are, and are close enough to tie often.
-fn crowded_bar(seed: Int) -> (List<Group>, Metrics) {
+fn crowded_bar(seed: Int, has_row_groups: Bool = false) -> (List<Group>, Metrics) {
   var rng = random.new(u64(seed))
   groups = List.filled_by(3, at => {
     commands = List.filled_by(3 + rng.below(4), _ => CommandSample {
@@ -59,15 +80,17 @@ fn crowded_bar(seed: Int) -> (List<Group>, Metrics) {
     })
 
     caption_width: Int? = if rng.below(4) == 0 { none } else { 1 + rng.below(20) }
-    group_of(GroupSample { commands, menu_width: 1 + rng.below(12), caption_width }, "{at}")
+    sample = GroupSample { commands, menu_width: 1 + rng.below(12), caption_width }
+    group_of(sample, "{at}", if has_row_groups { RowCount.of(rng.below(4)) } else { none })
   })
 
   (groups, Metrics { rows: 1 + rng.below(3), column_gap: rng.below(3) })
 }
 
 test "every step of a crowded bar is the one that the model takes" {
+  has_row_groups = each(false, true)
   for seed in 0..500 {
-    (groups, metrics) = crowded_bar(seed)
+    (groups, metrics) = crowded_bar(seed, has_row_groups)
     expect_as_modeled(groups, metrics)
   }
 }
@@ -76,10 +99,25 @@ test "every step of a group that often ties is the one that the model takes" {
   for group in ties.tied_groups() { expect_as_modeled([group], ties.metrics) }
 }
 
+// Many of these labels are due before one that saves anything, so there's often a choice.
+test "every step of a row group with many labels is the one that the model takes" {
+  var rng = random.new(1)
+  for _ in 0..600 {
+    commands = List.filled_by(4 + rng.below(4), _ => {
+      small = 1 + rng.below(12)
+      Command { id: "label", medium: small + rng.below(4), small, importance: rng.below(4) }
+    })
+
+    group = Group { id: "labels", commands, menu_width: 1, starting_rows: 1 + rng.below(3) }
+    expect_as_modeled([group], Metrics { rows: 2 + rng.below(2), column_gap: rng.below(2) })
+  }
+}
+
 // The rest don't follow the model's steps. They ask whether anything was given up too soon.
 
 fn sizes_in(placed: PlacedGroup) -> List<ButtonSize> {
-  picture_of(placed).columns.flat_map(column => column)
+  :buttons(buttons) = placed.content else return []
+  buttons.map(button => button.size)
 }
 
 // Whether an open group's buttons could be narrower, just by changes that are due before the limit.
