@@ -111,3 +111,14 @@ test "the largest lengths don't overflow" {
   bar = Bar.new([group, group], metrics)
   expect (bar.full_width, bar.height, bar.layout(0).width) == (19 * most, 4 * most, 7 * most)
 }
+
+test "the largest lengths don't overflow in rows" {
+  most = 0x7fff_ffff
+  commands =
+    List.filled(4, Command { id: "huge", medium: most, small: 1, importance: Int.min_value() })
+  group = Group { id: "huge", commands, menu_width: most, starting_rows: 1 }
+  bar = Bar.new([group], Metrics { row_height: most, column_gap: most, group_padding: 0 })
+  expect (bar.full_width, bar.reductions[0].width, bar.min_width()) == (7 * most, 3 * most, most)
+  expect bar.layout(7 * most).groups[0].content is :buttons(buttons)
+    and buttons[3].bounds == rect(6 * most, most, most, most)
+}

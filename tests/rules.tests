@@ -6,6 +6,7 @@ type Space = Int where 0 <= it <= 3
 
 data BarSample {
   groups: List<GroupSample>,
+  starting_rows: [RowCount?; 4],
   rows: RowCount,
   column_gap: Space,
   group_gap: Space,
@@ -18,7 +19,11 @@ data Sweep { groups: List<Group>, metrics: Metrics, bar: Bar, layouts: List<(Int
 fn sweep_of(sample: BarSample) -> Sweep {
   BarSample { rows, column_gap, group_gap, group_padding, .. } = sample
   metrics = Metrics { rows, column_gap, group_gap, group_padding }
-  groups = List.filled_by(sample.groups.size, at => group_of(sample.groups[at], "{at}"))
+
+  // Each sample is tried all in columns, and then with its row groups.
+  starting_rows: [RowCount?; 4] = if each(false, true) { sample.starting_rows } else { [none; 4] }
+  groups =
+    List.filled_by(sample.groups.size, at => group_of(sample.groups[at], "{at}", starting_rows[at]))
   bar = Bar.new(groups, metrics)
   widths = ([bar.full_width] + bar.reductions.map(reduction => reduction.width)).flat_map(width => [
     width - 1,
@@ -66,6 +71,11 @@ fn rects_in(group: PlacedGroup) -> List<Rect> {
   rects
 }
 
+fn row_count(group: PlacedGroup) -> Int {
+  :buttons(buttons) = group.content else return 0
+  Set.of(buttons.map(button => button.bounds.y)).size
+}
+
 fn right(rect: Rect) -> Int { rect.x + rect.width }
 fn bottom(rect: Rect) -> Int { rect.y + rect.height }
 
@@ -77,10 +87,14 @@ test "every command appears once, in its original order" (sample: BarSample) {
   sweep = sweep_of(sample)
   ids = sweep.groups.flat_map(group => group.commands.map(command => command.id))
   for (_, layout) in sweep.layouts { expect commands_in(layout).map(((id, _)) => id) == ids }
-  sweep.each_open((_, _, buttons) => {
+  sweep.each_open((group, _, buttons) => {
     for at in 1..buttons.size {
       (a, b) = (buttons[at - 1].bounds, buttons[at].bounds)
-      expect (b.x == a.x and b.y == bottom(a)) or (b.x >= right(a) and b.y == 0)
+      if group.starting_rows is none {
+        expect (b.x == a.x and b.y == bottom(a)) or (b.x >= right(a) and b.y == 0)
+      } else {
+        expect (b.y == a.y and b.x >= right(a)) or (b.y >= bottom(a) and b.x == buttons[0].bounds.x)
+      }
     }
   })
 }
@@ -98,7 +112,8 @@ test "narrowing never makes a command larger, or brings a caption back" (sample:
 }
 
 test "each reduction narrows just the group that it names" (sample: BarSample) {
-  bar = sweep_of(sample).bar
+  sweep = sweep_of(sample)
+  bar = sweep.bar
   var before = bar.layout(bar.full_width)
   for reduction in bar.reductions {
     after = bar.layout(before.width - 1)
@@ -109,7 +124,15 @@ test "each reduction narrows just the group that it names" (sample: BarSample) {
     }
 
     expect (reduction.change is :fold) == (after.groups[reduction.group].content is :menu(_))
-    expect (reduction.change is :remove_caption) == (commands_in(after) == commands_in(before))
+    expect (reduction.change is :remove_caption | :rewrap)
+      == (commands_in(after) == commands_in(before))
+    (was, now) = (before.groups[reduction.group], after.groups[reduction.group])
+    if reduction.change is :remove_caption { expect row_count(now) == row_count(was) }
+    if reduction.change is :rewrap {
+      expect sweep.groups[reduction.group].starting_rows is not none
+      expect row_count(now) > row_count(was)
+    }
+
     before = after
   }
 }
@@ -189,6 +212,7 @@ test "buttons and their caption are centered on each other" (sample: BarSample) 
 
 test "linked commands share a size, and a column if one can hold them" (sample: BarSample) {
   sweep_of(sample).each_open((group, _, buttons) => {
+    if group.starting_rows is not none { return }
     var first = 0
     for at, button in buttons {
       if not group.commands[at].linked_to_previous { first = at }
@@ -196,6 +220,20 @@ test "linked commands share a size, and a column if one can hold them" (sample: 
       if button.size is not :large and at - first < sample.rows {
         expect button.bounds.x == buttons[first].bounds.x
       }
+    }
+  })
+}
+
+test "a strip's buttons touch on one row, in one size that isn't large" (sample: BarSample) {
+  sweep_of(sample).each_open((group, placed, buttons) => {
+    if group.starting_rows is none { return }
+    expect row_count(placed) <= sample.rows
+    for at, button in buttons {
+      expect button.size is not :large
+      if not group.commands[at].linked_to_previous { continue }
+      previous = buttons[at - 1]
+      expect button.size == previous.size
+      expect (button.bounds.x, button.bounds.y) == (right(previous.bounds), previous.bounds.y)
     }
   })
 }
@@ -216,9 +254,13 @@ test "with room to spare, nothing is folded, and a lone command is at its larges
     group = sweep.groups[position]
     expect (placed.caption is none) == (group.caption_width is none)
     :buttons(buttons) = placed.content else panic("{group.id} is folded")
+    if group.starting_rows is some(rows) { expect row_count(placed) <= rows }
     for at, command in group.commands {
       if group.commands[at..].first_items(2).any(each => each.linked_to_previous) { continue }
-      if command.large is not none { expect buttons[at].size is :large }
+      if command.large is not none and group.starting_rows is none {
+        expect buttons[at].size is :large
+      }
+
       if command.medium is not none { expect buttons[at].size is not :small }
     }
   }
