@@ -69,15 +69,19 @@ pub proof fn wastes_no_room(bar: Bar, available_width: Int, other_width: Int) {
 
 pub proof fn columns_are_short(bar: Bar, available_width: Int) {
   claim every at, placed in bar.layout(available_width).groups {
-    if placed.content is :buttons(buttons) { has_short_columns(buttons, bar.given_metrics().rows) }
+    if bar.groups()[at].starting_rows is none and placed.content is :buttons(buttons) {
+      has_short_columns(buttons, bar.given_metrics().rows)
+    }
   } by {
     tidy_columns_are_short(placed, bar.groups()[at], bar.given_metrics())
   }
 }
 
 proof fn tidy_columns_are_short(placed: PlacedGroup, group: Group, metrics: Metrics) {
-  require placed.shows(group) and placed.is_tidy(metrics) and placed.bounds.y == 0
-  claim if placed.content is :buttons(buttons) { has_short_columns(buttons, metrics.rows) }
+  require placed.shows(group) and placed.is_tidy(group, metrics) and placed.bounds.y == 0
+  claim if group.starting_rows is none and placed.content is :buttons(buttons) {
+    has_short_columns(buttons, metrics.rows)
+  }
 }
 
 // Of any `rows + 1` buttons, the last is wholly to the right of the first. A large button has

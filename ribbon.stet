@@ -85,7 +85,9 @@ pub fn Bar.layout(self, available_width: Int) -> Layout {
   claim never panics
   claim result.groups.size == @groups().size
   claim every at, placed in result.groups {
-    placed.shows(@groups()[at]) and placed.is_tidy(@metrics) and placed.has_no_slack(@metrics)
+    placed.shows(@groups()[at])
+      and placed.is_tidy(@groups()[at], @metrics)
+      and placed.has_no_slack(@groups()[at], @metrics)
   }
 
   claim are_in_a_row(result.groups, @metrics.group_gap, result.height)

@@ -3,7 +3,7 @@
 import ./blocks { Block }
 import ./description { Group, InvalidCommand, Metrics, max_items }
 import ./runs { runs_of, strips_of }
-import ./steps { column_steps, has_largest_sizes, is_block_of, row_steps }
+import ./steps { column_steps, gives_nothing_up, is_block_of, row_steps }
 import ./turns { Turn, caption_stage, folding_stage }
 
 pub data Open { block: Block, has_caption: Bool }
@@ -135,7 +135,7 @@ spec fn is_ladder(arrangements: [Arrangement], group: Group, metrics: Metrics) -
 // It shows any caption, and each command at the largest size that it can take.
 pub spec fn Form.is_full(self, group: Group) -> Bool {
   :open(open) = self else return false
-  open.has_caption == (group.caption_width is not none) and has_largest_sizes(open.block, group)
+  open.has_caption == (group.caption_width is not none) and gives_nothing_up(open.block, group)
 }
 
 spec fn ends_narrow(arrangements: [Arrangement], group: Group, metrics: Metrics) -> Bool {

@@ -62,14 +62,29 @@ pub data Group {
 
 pub fn Group.is_in_rows(self) -> Bool { @starting_rows is not none }
 
-// Its first command isn't linked, and each command has a size that it can take.
+// Its commands are valid, and in a row group none of them has to be large.
 pub spec fn Group.is_valid(self) -> Bool {
-  (if @commands.first() is some(first) { not first.linked_to_previous })
-    and every at in 0..@commands.size {
-      can_take(:large, @commands, at)
-        or can_take(:medium, @commands, at)
-        or can_take(:small, @commands, at)
+  are_valid(@commands)
+    and if @starting_rows is not none {
+      every at in 0..@commands.size {
+        can_take(:medium, @commands, at) or can_take(:small, @commands, at)
+      }
     }
+}
+
+// The first command isn't linked, and each has a size that it can take.
+pub spec fn are_valid(commands: [Command]) -> Bool {
+  (if commands.first() is some(first) { not first.linked_to_previous })
+    and every at in 0..commands.size {
+      can_take(:large, commands, at)
+        or can_take(:medium, commands, at)
+        or can_take(:small, commands, at)
+    }
+}
+
+// The command at this position can take the size, and its kind of group has buttons of that size.
+pub spec fn Group.can_show(self, size: ButtonSize, at: Int) -> Bool {
+  can_take(size, @commands, at) and if size is :large { @starting_rows is none }
 }
 
 // The command at this position has the size, and so does every command that it's linked with.

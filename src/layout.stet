@@ -1,7 +1,7 @@
 // What the caller draws: a rectangle for each part of the bar, and the contents of each menu.
 import ./arrangements { Arrangement, Form }
 import ./blocks { Block, Slot, width_of }
-import ./description { ButtonSize, Command, Group, Metrics, can_take }
+import ./description { ButtonSize, Command, Group, Metrics }
 import ./rows { row_spacing }
 
 // x and y are from the bar's top left corner.
@@ -36,7 +36,8 @@ pub fn place(
   proved require arrangement.is_sound(group, metrics) and height >= height_needed(group, metrics)
   claim result.bounds == Rect { x, y: 0, width: arrangement.width, height }
   claim result.shows(group) and has_form(result, arrangement.form)
-  claim result.is_tidy(metrics) and result.has_no_slack(metrics)
+  claim result.is_tidy(group, metrics) and result.has_no_slack(group, metrics)
+  claim if arrangement.form.is_full(group) { result.is_full(group) }
 
   bounds = Rect { x, y: 0, width: arrangement.width, height }
   content: Content = match arrangement.form {
@@ -47,7 +48,11 @@ pub fn place(
       prove every count in 0..=buttons.size {
         span_of(buttons[..count]) == width_of(open.block.slots[..count])
       } by {
-        spans_agree(buttons, open.block.slots, count, left, metrics)
+        spans_agree(buttons, open.block.slots, count, left, spacing, metrics)
+      }
+
+      proof if group.starting_rows is not none {
+        rows_agree(buttons, open.block.slots, buttons.size, left, spacing, metrics)
       }
 
       :buttons(buttons)
@@ -71,15 +76,22 @@ fn buttons_of(
   spacing: Int,
   metrics: Metrics,
 ) -> List<Button> {
+  proved require 0 <= spacing <= metrics.row_height
+  proved require every slot in block.slots { slot.is_within(block.width, metrics) }
   claim result.size == block.slots.size
   claim every at, button in result {
     at < commands.size
       and button.id == commands[at].id
-      and button.fills(block.slots[at], left, metrics)
+      and button.fills(block.slots[at], left, spacing, metrics)
   }
 
   var buttons = List<Button>()
   for at, slot in block.slots {
+    prove 0 <= slot.row <= 2
+    prove 0 <= slot.row * (metrics.row_height + spacing) <= 4 * metrics.row_height by {
+      cases slot.row
+    }
+
     bounds = Rect {
       x: left + slot.x,
       y: spacing + slot.row * (metrics.row_height + spacing),
@@ -138,34 +150,73 @@ spec fn has_given_height(button: Button, metrics: Metrics) -> Bool {
 
 // Everything is between the group's paddings. The buttons have their heights and are within the
 // rows, in reading order with no overlap, and the caption is below the rows.
-pub spec fn PlacedGroup.is_tidy(self, metrics: Metrics) -> Bool {
+pub spec fn PlacedGroup.is_tidy(self, group: Group, metrics: Metrics) -> Bool {
   rows_end = metrics.rows * metrics.row_height
   padding = metrics.group_padding
   (if @caption is some(caption) { @bounds.encloses(caption, padding) and caption.y >= rows_end })
     and match @content {
       :menu(menu) => @bounds.encloses(menu.button, padding) and @caption is none
-      :buttons(buttons) => every at, button in buttons {
+      :buttons(buttons) => (every button in buttons {
         @bounds.encloses(button.bounds, padding)
           and has_given_height(button, metrics)
           and button.bounds.bottom() <= rows_end
-          and every earlier in 0..at { buttons[earlier].bounds.precedes(button.bounds) }
-      }
+      })
+        and if group.starting_rows is none {
+          read_in_columns(buttons)
+        } else {
+          read_in_rows(buttons) and row_count_of(buttons) <= metrics.rows
+        }
     }
 }
 
-// It's open, with any caption that it has, and no button could be in a larger size.
-pub spec fn PlacedGroup.is_full(self, group: Group) -> Bool {
-  :buttons(buttons) = @content else return false
-  (@caption is none) == (group.caption_width is none) and every at, button in buttons {
-    (if can_take(:large, group.commands, at) { button.size is :large })
-      and if can_take(:medium, group.commands, at) { button.size is not :small }
+spec fn read_in_columns(buttons: [Button]) -> Bool {
+  every at, button in buttons {
+    every earlier in 0..at { buttons[earlier].bounds.precedes(button.bounds) }
   }
 }
 
+// None is large, and each is wholly below those before it, or wholly to their right in the same
+// row.
+spec fn read_in_rows(buttons: [Button]) -> Bool {
+  every at, button in buttons {
+    button.size is not :large and every earlier in 0..at {
+      before = buttons[earlier].bounds
+      before.bottom() <= button.bounds.y
+        or (before.y == button.bounds.y and before.right() <= button.bounds.x)
+    }
+  }
+}
+
+// Counts the buttons that aren't level with the one before them.
+spec fn row_count_of(buttons: [Button]) -> Int {
+  last = buttons.last() else return 0
+  rest = buttons[..buttons.size - 1]
+  row_count_of(rest)
+    + if rest.last() is some(previous) and previous.bounds.y == last.bounds.y { 0 } else { 1 }
+}
+
+// It's open, with any caption that it has, and no button could be in a larger size. A row group
+// has no more rows than it starts with.
+pub spec fn PlacedGroup.is_full(self, group: Group) -> Bool {
+  :buttons(buttons) = @content else return false
+  (@caption is none) == (group.caption_width is none)
+    and (if group.starting_rows is some(rows) { row_count_of(buttons) <= rows })
+    and every at, button in buttons {
+      (if group.can_show(:large, at) { button.size is :large })
+        and if group.can_show(:medium, at) { button.size is not :small }
+    }
+}
+
 // The group is just as wide as what it shows and its padding, and its buttons are packed.
-pub spec fn PlacedGroup.has_no_slack(self, metrics: Metrics) -> Bool {
+pub spec fn PlacedGroup.has_no_slack(self, group: Group, metrics: Metrics) -> Bool {
   @bounds.width == @shown_width() + 2 * metrics.group_padding
-    and if @content is :buttons(buttons) { are_packed(buttons, metrics.column_gap) }
+    and if @content is :buttons(buttons) {
+      if group.starting_rows is none {
+        are_packed_in_columns(buttons, metrics.column_gap)
+      } else {
+        are_packed_in_rows(buttons, group.commands, metrics.column_gap)
+      }
+    }
 }
 
 // The width of the widest thing that a user sees: the caption, the buttons or the menu's button.
@@ -183,7 +234,7 @@ spec fn span_of(buttons: [Button]) -> Int {
 }
 
 // Each button is right under the one before it, or heads a column that's one gap from the last.
-spec fn are_packed(buttons: [Button], gap: Int) -> Bool {
+spec fn are_packed_in_columns(buttons: [Button], gap: Int) -> Bool {
   every at, button in buttons {
     (at > 0 and buttons[at - 1].bounds.is_just_above(button.bounds))
       or (button.bounds.y == 0
@@ -193,13 +244,55 @@ spec fn are_packed(buttons: [Button], gap: Int) -> Bool {
   }
 }
 
-proof fn spans_agree(buttons: [Button], slots: [Slot], count: Int, left: Int, metrics: Metrics) {
+// A linked button touches the one before it, on the same row. Any other is one gap further on, or
+// starts a lower row, in line with the first.
+spec fn are_packed_in_rows(buttons: [Button], commands: [Command], gap: Int) -> Bool {
+  buttons.size == commands.size and every at in 1..buttons.size {
+    (before, bounds) = (buttons[at - 1].bounds, buttons[at].bounds)
+    if commands[at].linked_to_previous {
+      before.is_beside(bounds, 0)
+    } else {
+      before.is_beside(bounds, gap)
+        or (bounds.x == buttons[0].bounds.x and bounds.y >= before.bottom())
+    }
+  }
+}
+
+proof fn spans_agree(
+  buttons: [Button],
+  slots: [Slot],
+  count: Int,
+  left: Int,
+  spacing: Int,
+  metrics: Metrics,
+) {
   require 0 <= count <= slots.size and buttons.size == slots.size
-  require every at, button in buttons { button.fills(slots[at], left, metrics) }
+  require every at, button in buttons { button.fills(slots[at], left, spacing, metrics) }
   require if slots.size > 0 { slots[0].x == 0 }
   claim span_of(buttons[..count]) == width_of(slots[..count])
 
-  if count > 0 { spans_agree(buttons, slots, count - 1, left, metrics) }
+  if count > 0 {
+    spans_agree(buttons, slots, count - 1, left, spacing, metrics)
+  }
+}
+
+proof fn rows_agree(
+  buttons: [Button],
+  slots: [Slot],
+  count: Int,
+  left: Int,
+  spacing: Int,
+  metrics: Metrics,
+) {
+  require 0 <= count <= slots.size and buttons.size == slots.size and spacing >= 0
+  require every at, button in buttons { button.fills(slots[at], left, spacing, metrics) }
+  require if slots.size > 0 { slots[0].row == 0 }
+  require every at in 1..slots.size { 0 <= slots[at].row - slots[at - 1].row <= 1 }
+  claim row_count_of(buttons[..count]) == if count == 0 { 0 } else { slots[count - 1].row + 1 }
+
+  if count > 0 {
+    rows_agree(buttons, slots, count - 1, left, spacing, metrics)
+  }
 }
 
 pub spec fn has_form(placed: PlacedGroup, form: Form) -> Bool {
@@ -220,10 +313,10 @@ pub spec fn are_in_a_row(groups: [PlacedGroup], gap: Int, height: Int) -> Bool {
   }
 }
 
-spec fn Button.fills(self, slot: Slot, left: Int, metrics: Metrics) -> Bool {
+spec fn Button.fills(self, slot: Slot, left: Int, spacing: Int, metrics: Metrics) -> Bool {
   @size == slot.size
     and @bounds.x == left + slot.x
-    and @bounds.y == slot.row * metrics.row_height
+    and @bounds.y == spacing + slot.row * (metrics.row_height + spacing)
     and @bounds.width == slot.width
     and @bounds.height == metrics.rows_taken(slot.size) * metrics.row_height
 }
@@ -239,6 +332,10 @@ spec fn Rect.encloses(self, inner: Rect, padding: Int) -> Bool {
 }
 
 spec fn Rect.is_just_above(self, other: Rect) -> Bool { @x == other.x and @bottom() == other.y }
+
+spec fn Rect.is_beside(self, other: Rect, gap: Int) -> Bool {
+  @y == other.y and @right() + gap == other.x
+}
 
 // It's wholly to the left of the other, or wholly above it in the same column.
 spec fn Rect.precedes(self, other: Rect) -> Bool {

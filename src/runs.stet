@@ -1,8 +1,8 @@
 // Divides a group into runs. A run is a lone command, or neighbors that are linked. Sizes are only
 // ever chosen for whole runs, which is what keeps linked commands alike.
 import ./description {
-  ButtonSize, Command, Group, InvalidCommand, Metrics, are_linked, can_take, largest_first,
-  max_items, max_step,
+  ButtonSize, Command, Group, InvalidCommand, Metrics, are_linked, are_valid, can_take,
+  largest_first, max_items, max_step,
 }
 
 // A size that every command in a run has, and the width that the run takes at that size.
@@ -21,7 +21,7 @@ pub data Run {
 pub fn runs_of(group: Group, metrics: Metrics) -> List<Run> fails InvalidCommand {
   proved require group.commands.size <= max_items
   claim never panics
-  claim succeeds == group.is_valid()
+  claim succeeds == are_valid(group.commands)
   claim if succeeds { divide(result, group.commands) }
 
   commands = group.commands
@@ -61,18 +61,54 @@ pub fn runs_of(group: Group, metrics: Metrics) -> List<Run> fails InvalidCommand
 
 // A strip is a run in a row group. Its buttons touch, side by side, and are never large.
 pub fn strips_of(group: Group) -> List<Run> fails InvalidCommand {
-  var strips = runs_of(group, Metrics { rows: 1, column_gap: 0 })
-  for edit strip in strips { strip.choices.retain(choice => choice.size is not :large) }
+  proved require group.commands.size <= max_items and group.starting_rows is not none
+  claim never panics
+  claim succeeds == group.is_valid()
+  claim if succeeds { are_strips_of(result, group) }
+
+  runs = runs_of(group, Metrics { rows: 1, column_gap: 0 })
+  strips = runs.map(without_large)
+  prove every strip in strips {
+    not strip.has(:large) and (strip.choices.is_empty() or strip.is_sound())
+  }
+
+  prove strips.size == runs.size
+  prove every at, strip in strips {
+    every size: ButtonSize {
+      strip.has(size) == (size is not :large and runs[at].has(size))
+    }
+  }
 
   var strips_begun = 0
-  for command in group.commands {
+  for done, command in group.commands {
+    invariant strips_begun == run_at(group.commands, done - 1) + 1
+    invariant every at in 0..strips_begun { strips[at].choices.size > 0 }
+    invariant every at in 0..done {
+      can_take(:medium, group.commands, at) or can_take(:small, group.commands, at)
+    }
+
     if not command.linked_to_previous { strips_begun += 1 }
+    prove strips_begun - 1 == run_at(group.commands, done)
+      and is_covered(runs, group.commands, done)
+    prove strips[strips_begun - 1].has(:medium) == can_take(:medium, group.commands, done)
+    prove strips[strips_begun - 1].has(:small) == can_take(:small, group.commands, done)
+    prove strips[strips_begun - 1].choices.is_empty()
+      == not (strips[strips_begun - 1].has(:small) or strips[strips_begun - 1].has(:medium))
     if strips[strips_begun - 1].choices.is_empty() {
       fail InvalidCommand { group: group.id, command: command.id, reason: :only_large }
     }
   }
 
   strips
+}
+
+fn without_large(run: Run) -> Run {
+  proved require run.is_sound()
+  claim never panics
+  claim result.choices.is_empty() or result.is_sound()
+  claim every size: ButtonSize { result.has(size) == (size is not :large and run.has(size)) }
+
+  if run.choices[0].size is :large { Run { ..run, choices: run.choices[1..] } } else { run }
 }
 
 fn has_a_size(command: Command) -> Bool {
@@ -133,6 +169,15 @@ pub spec fn divide(runs: [Run], commands: [Command]) -> Bool {
     and command_count_of(runs) == commands.size
     and (every run in runs { run.is_sound() })
     and every at in 0..commands.size { is_covered(runs, commands, at) }
+}
+
+// Each command is in one of the strips, which has the sizes that the group can show it in.
+pub spec fn are_strips_of(strips: [Run], group: Group) -> Bool {
+  (every strip in strips { strip.is_sound() and not strip.has(:large) })
+    and every at in 0..group.commands.size {
+      strips.get(run_at(group.commands, at)) is some(strip)
+        and every size: ButtonSize { strip.has(size) == group.can_show(size, at) }
+    }
 }
 
 spec fn is_covered(runs: [Run], commands: [Command], at: Int) -> Bool {

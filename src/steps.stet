@@ -4,18 +4,19 @@
 // doesn't shrink until that saves width, which may have to wait until its neighbors may too.
 import ./blocks { Block }
 import ./columns { columns_of, is_in_columns }
-import ./description { ButtonSize, Group, Metrics, RowCount, can_take, max_items, max_step }
-import ./rows { rows_of }
-import ./runs { Choice, Run, divide, run_at }
+import ./description { ButtonSize, Group, Metrics, RowCount, max_items, max_step }
+import ./rows { is_in_rows, rows_of }
+import ./runs { Choice, Run, are_strips_of, divide, run_at }
 import ./stacking { SizeRange, can_be_stacked, narrowest }
 import ./turns { Turn, opening_stage, shrinking_stage, shrinking_turn }
-import ./wrapping { fit_within, keep_labels, narrowest_breaks }
+import ./wrapping { fit_within, have_widths, keep_labels, narrowest_breaks }
 
 // The turn is when the group's buttons take this block.
 pub data Step { block: Block, turn: Turn }
 
 pub fn column_steps(group: Group, runs: [Run], metrics: Metrics) -> List<Step> {
   proved require group.commands.size <= max_items and divide(runs, group.commands)
+  proved require group.starting_rows is none
   claim never panics
   claim are_steps_of(result, group, metrics)
 
@@ -53,6 +54,11 @@ pub fn row_steps(
   starting_rows: RowCount,
   metrics: Metrics,
 ) -> List<Step> {
+  proved require group.commands.size <= max_items and are_strips_of(strips, group)
+  proved require group.starting_rows == starting_rows
+  claim never panics
+  claim are_steps_of(result, group, metrics)
+
   var shown = strips.map(strip => strip.choices[0])
   first_rows = min(starting_rows, metrics.rows)
   largest = wrapped(group, shown, first_rows, metrics)
@@ -61,6 +67,9 @@ pub fn row_steps(
   // A rewrap has the turn of restacking a large button, which is before any of these labels go.
   least_importance = strips.map(strip => strip.importance).min() else return steps
   for rows in first_rows + 1..metrics.rows + 1 {
+    invariant are_steps_of(steps, group, metrics)
+    invariant has_sizes_of(steps[steps.size - 1].block, shown, group)
+
     block = wrapped(group, shown, rows, metrics)
     if block.width >= last_width(steps) { continue }
     steps.push(Step { block, turn: shrinking_turn(least_importance, :medium) })
@@ -69,7 +78,14 @@ pub fn row_steps(
   // `least` has each strip at its narrowest, given the labels that are due so far.
   var least = copy shown, due = List<Int>()
   for permit in permits_in_turn(strips) {
+    invariant are_steps_of(steps, group, metrics)
+    invariant has_sizes_of(steps[steps.size - 1].block, shown, group)
+    invariant are_chosen_from(shown, strips) and are_chosen_from(least, strips)
+    invariant every at, choice in least { choice.size.rank <= shown[at].size.rank }
+    invariant every at in due { 0 <= at < strips.size }
+
     small = strips[permit.run].choices[1]
+    prove small.size is :small
     if small.width >= shown[permit.run].width { continue }
     least[permit.run] = small
     due.push(permit.run)
@@ -82,8 +98,17 @@ pub fn row_steps(
 }
 
 fn wrapped(group: Group, strips: [Choice], rows: RowCount, metrics: Metrics) -> Block {
-  gap = metrics.column_gap
-  rows_of(group.commands, strips, narrowest_breaks(strips, rows, gap), gap)
+  proved require group.commands.size <= max_items and group.starting_rows is not none
+  proved require rows <= metrics.rows and have_widths(strips)
+  proved require every at in 0..group.commands.size {
+    strips.get(run_at(group.commands, at)) is some(strip) and group.can_show(strip.size, at)
+  }
+
+  claim never panics
+  claim is_block_of(result, group, metrics) and has_sizes_of(result, strips, group)
+  claim every slot in result.slots { slot.row < rows }
+
+  rows_of(group.commands, strips, narrowest_breaks(strips, rows, metrics.column_gap), metrics)
 }
 
 fn last_width(steps: [Step]) -> Int { steps[steps.size - 1].block.width }
@@ -127,7 +152,7 @@ spec fn Permit.is_for(self, runs: [Run]) -> Bool {
 // The first step gives nothing up, and no step has a larger command than the one before it.
 pub spec fn are_steps_of(steps: [Step], group: Group, metrics: Metrics) -> Bool {
   steps.size > 0
-    and has_largest_sizes(steps[0].block, group)
+    and gives_nothing_up(steps[0].block, group)
     and (every step in steps { is_block_of(step.block, group, metrics) })
     and every at in 1..steps.size { steps[at].block.is_no_larger_than(steps[at - 1].block) }
 }
@@ -135,14 +160,30 @@ pub spec fn are_steps_of(steps: [Step], group: Group, metrics: Metrics) -> Bool 
 pub spec fn is_block_of(block: Block, group: Group, metrics: Metrics) -> Bool {
   block.width <= group.commands.size * max_step
     and block.suits(group.commands)
-    and is_in_columns(block, metrics)
+    and if group.starting_rows is none {
+      is_in_columns(block, metrics)
+    } else {
+      is_in_rows(block, group.commands, metrics)
+    }
 }
 
-// Each command is at the largest size that it can take.
-pub spec fn has_largest_sizes(block: Block, group: Group) -> Bool {
+// Each command is at the largest size that it can be shown in, and a row group has no extra row.
+pub spec fn gives_nothing_up(block: Block, group: Group) -> Bool {
   every at, slot in block.slots {
-    every size: ButtonSize {
-      if can_take(size, group.commands, at) { size.rank <= slot.size.rank }
+    (if group.starting_rows is some(rows) { slot.row < rows }) and every size: ButtonSize {
+      if group.can_show(size, at) { size.rank <= slot.size.rank }
     }
   }
+}
+
+spec fn has_sizes_of(block: Block, strips: [Choice], group: Group) -> Bool {
+  every at, slot in block.slots {
+    strips.get(run_at(group.commands, at)) is some(strip) and slot.size == strip.size
+  }
+}
+
+spec fn are_chosen_from(chosen: [Choice], strips: [Run]) -> Bool {
+  chosen.size == strips.size
+    and have_widths(chosen)
+    and every at, choice in chosen { strips[at].has(choice.size) }
 }

@@ -7,6 +7,10 @@ import ./runs { Choice }
 
 // Returns the position of the strip that starts each row after the first.
 pub fn narrowest_breaks(strips: [Choice], rows: RowCount, gap: Length) -> List<Int> {
+  proved require have_widths(strips)
+  claim never panics
+  claim result.size < rows
+
   limit = least_width(strips, rows, gap)
   var breaks = List<Int>(), end = 0
   for _ in 1..rows {
@@ -26,6 +30,12 @@ pub fn keep_labels(
   rows: RowCount,
   gap: Length,
 ) -> List<Choice> {
+  proved require have_widths(shown) and have_widths(least) and shown.size == least.size
+  proved require every at in due { 0 <= at < least.size }
+  claim never panics
+  claim result.size == least.size
+  claim every at, strip in result { strip == shown[at] or strip == least[at] }
+
   limit = least_width(least, rows, gap)
   var strips = copy least
   for at in reverse due {
@@ -40,6 +50,8 @@ pub fn keep_labels(
 fn least_width(strips: [Choice], rows: RowCount, gap: Length) -> Int {
   var low = 0, high = Int.max_value()
   while low < high {
+    decreases high - low
+
     middle = low + (high - low) / 2
     if fit_within(middle, strips, rows, gap) { high = middle } else { low = middle + 1 }
   }
@@ -62,4 +74,8 @@ fn row_end(strips: [Choice], start: Int, limit: Int, gap: Length) -> Int {
   }
 
   strips.size
+}
+
+pub spec fn have_widths(strips: [Choice]) -> Bool {
+  every strip in strips { strip.width >= 0 }
 }
