@@ -47,7 +47,13 @@ pub fn reductions_of(ladders: [Ladder], full_width: Int) -> List<Reduction> {
     invariant every at, rung in rungs { rung == rung_after(reductions, at) }
     invariant width == (reductions.last()?.width else full_width)
 
+    // The bar is at least as wide as its groups, so taking a saving off it can't overflow.
+    invariant full_width - width
+      == groups_width(ladders, ladders.size, []) - groups_width(ladders, ladders.size, reductions)
+
     spec made = reductions
+    proof more_groups_are_wider(ladders, 0, ladders.size, made)
+    prove width >= 0
     before = ladders[group].arrangements[rungs[group]]
     rungs[group] += 1
     after = ladders[group].arrangements[rungs[group]]
