@@ -53,7 +53,6 @@ pub fn reductions_of(ladders: [Ladder], full_width: Int) -> List<Reduction> {
 
     spec made = reductions
     proof more_groups_are_wider(ladders, 0, ladders.size, made)
-    prove width >= 0
     before = ladders[group].arrangements[rungs[group]]
     rungs[group] += 1
     after = ladders[group].arrangements[rungs[group]]

@@ -26,6 +26,8 @@ pub fn rows_of(commands: [Command], strips: [Choice], breaks: [Int], metrics: Me
   for done, command in commands {
     invariant slots.size == done and strips_begun == run_at(commands, done - 1) + 1
     invariant 0 <= x <= width <= done * max_step and 0 <= row <= breaks.size
+
+    // There's no slack among the slots so far, or beside them.
     invariant width == width_of(slots) and are_packed(slots, commands, metrics)
 
     // (x, row) is the place just after the last slot, and nothing so far is in its way.
