@@ -1,6 +1,6 @@
 // Draws a word processor's toolbar in the terminal, at each width that's given as an argument, or
 // else at a few that show it collapsing. Every length is in character cells.
-import ribbon { Bar, Button, Command, Group, Layout, Metrics, Rect }
+import ribbon { Bar, Button, Command, Group, Layout, Metrics, Rect, RowCount }
 
 const metrics = Metrics {
   row_height: 1,
@@ -26,8 +26,14 @@ fn command(label: Str, importance: Int = 0, linked_to_previous: Bool = false) ->
   }
 }
 
-fn group(caption: Str, take commands: List<Command>) -> Group {
-  Group { id: caption, commands, caption_width: caption.size, menu_width: icon(caption).size }
+fn group(caption: Str, take commands: List<Command>, starting_rows: RowCount? = none) -> Group {
+  Group {
+    id: caption,
+    commands,
+    caption_width: caption.size,
+    menu_width: icon(caption).size,
+    starting_rows,
+  }
 }
 
 fn toolbar() -> Bar {
@@ -37,11 +43,19 @@ fn toolbar() -> Bar {
     Command { ..command("Copy", linked_to_previous: true), large: none },
   ])
 
-  font = group("Font", [
-    Command { ..command("Bold", importance: 2), large: none },
-    Command { ..command("Italic", linked_to_previous: true), large: none },
-    Command { ..command("Underline", linked_to_previous: true), large: none },
-  ])
+  // A row group, which takes a third row when the bar is short of room.
+  font = group(
+    "Font",
+    [
+      Command { ..command("Face"), small: none },
+      Command { ..command("Size", linked_to_previous: true), small: none },
+      Command { ..command("Bold", importance: 2), medium: none },
+      Command { ..command("Italic", linked_to_previous: true), medium: none },
+      Command { ..command("Underline", linked_to_previous: true), medium: none },
+      command("Color", importance: 1),
+    ],
+    starting_rows: 2,
+  )
 
   insert = group("Insert", [
     command("Table", importance: 2),
@@ -107,7 +121,7 @@ fn main() -> u8 {
     widths.push(width)
   }
 
-  if widths.is_empty() { widths = [90, 72, 50, 32] }
+  if widths.is_empty() { widths = [100, 72, 50, 32] }
   bar = toolbar()
   for width in widths {
     Console.print("In {width} cells:\n{draw(bar.layout(width))}\n")
