@@ -68,11 +68,6 @@ pub fn strips_of(group: Group) -> List<Run> fails InvalidCommand {
 
   runs = runs_of(group, Metrics { rows: 1, column_gap: 0 })
   strips = runs.map(without_large)
-  prove every strip in strips {
-    not strip.has(:large) and (strip.choices.is_empty() or strip.is_sound())
-  }
-
-  prove strips.size == runs.size
   prove every at, strip in strips {
     every size: ButtonSize {
       strip.has(size) == (size is not :large and runs[at].has(size))
@@ -82,19 +77,17 @@ pub fn strips_of(group: Group) -> List<Run> fails InvalidCommand {
   var strips_begun = 0
   for done, command in group.commands {
     invariant strips_begun == run_at(group.commands, done - 1) + 1
-    invariant every at in 0..strips_begun { strips[at].choices.size > 0 }
+    invariant every at in 0..strips_begun { strips[at].is_sound() }
     invariant every at in 0..done {
       can_take(:medium, group.commands, at) or can_take(:small, group.commands, at)
     }
 
     if not command.linked_to_previous { strips_begun += 1 }
-    prove strips_begun - 1 == run_at(group.commands, done)
-      and is_covered(runs, group.commands, done)
-    prove strips[strips_begun - 1].has(:medium) == can_take(:medium, group.commands, done)
-    prove strips[strips_begun - 1].has(:small) == can_take(:small, group.commands, done)
-    prove strips[strips_begun - 1].choices.is_empty()
-      == not (strips[strips_begun - 1].has(:small) or strips[strips_begun - 1].has(:medium))
-    if strips[strips_begun - 1].choices.is_empty() {
+    strip = strips[strips_begun - 1]
+    prove strip.has(:medium) == can_take(:medium, group.commands, done)
+    prove strip.has(:small) == can_take(:small, group.commands, done)
+    prove strip.choices.is_empty() == not (strip.has(:medium) or strip.has(:small))
+    if strip.choices.is_empty() {
       fail InvalidCommand { group: group.id, command: command.id, reason: :only_large }
     }
   }
