@@ -60,20 +60,15 @@ These are for groups in columns and row groups alike, unless they name one kind.
 - Stacked buttons keep their own widths, and line up at the top and left of their column.
 
 ### Row groups
-- A row group starts with the 1 to 3 rows that it's given, or with the bar's if those are fewer.
-- A strip is a set of linked commands, or an unlinked command by itself. Strips run left to right, a
-  column gap apart, and go on in the next row. Rows line up at the left, and the widest is the width of
-  the block.
-- No button is large. A strip starts medium if all its commands have that size, and else small. One
-  whose only shared size is large is refused, naming its first command. If its group also has a fault
-  that would be refused in columns, that fault is the one reported.
-- Strips are broken into at most the allowed number of rows, where the block is narrowest. In a tie, the
-  top row takes as many strips as it can, and then the second.
+- A row group starts with the bar's number of rows if that's fewer than its own.
+- Rows line up at the left, and the widest is the width of the block.
+- If a group has a strip that can only be large, and also a fault that would be refused in columns,
+  that fault is the one reported.
+- Strips are broken into at most the allowed number of rows. Of breaks that are equally narrow, the top
+  row takes as many strips as it can, and then the second.
 - The height of the bar's unused rows is shared out equally above, between and below the rows in use.
   Each share is rounded down, and what's left goes at the bottom.
-- The group is allowed one more row at a time, up to the bar's number, and each that narrows the block
-  is a rewrap. Rewraps have the turn of restacking a large button that's as important as the group's
-  least important strip, so they come before any of its labels go.
+- An extra row that wouldn't narrow the block isn't a reduction, though a later shrink may use it.
 - Labels come due strip by strip, and a loss that would save nothing waits. Once the due labels allow a
   narrower block, it becomes as narrow as they allow, broken afresh among all the bar's rows. That's a
   shrink, even if strips change rows.

@@ -1,20 +1,21 @@
 # ribbon
 A Stet package that fits a tall toolbar to its width. It restacks each group's buttons into columns
-of up to three, removes labels and captions, and finally folds whole groups into menus. You measure
-and draw, and it says where everything goes.
+of up to three, or wraps them in rows, removes labels and captions, and finally folds whole groups
+into menus. You measure and draw, and it says where everything goes.
 
 ```text
-| [Pa]  [Cu] Cut  | [Bo] Bold      | [Ta]   [Pi]   [Ch]  [Sh]  | [Fi]  [Re]    [Se]  |
-| [__]  [Co] Copy | [It] Italic    | [__]   [__]   [__]  [__]  | [__]  [__]    [__]  |
-| Paste           | [Un] Underline | Table Picture Chart Shape | Find Replace Select |
-|    Clipboard    |      Font      |          Insert           |       Editing       |
+| [Pa]  [Cu] Cut  | [Fa] Face[Si] Size      | [Ta]   [Pi]   [Ch]  [Sh]  | [Fi]  [Re]    [Se]  |
+| [__]  [Co] Copy | [Bo][It][Un] [Co] Color | [__]   [__]   [__]  [__]  | [__]  [__]    [__]  |
+| Paste           |                         | Table Picture Chart Shape | Find Replace Select |
+|    Clipboard    |          Font           |          Insert           |       Editing       |
 
-| [Pa]  [Cu] | [Bo] Bold      | [Ta]  [Pi] Picture |  [Fi]   |
-| [__]  [Co] | [It] Italic    | [__]  [Ch] Chart   |  [Re]   |
-| Paste      | [Un] Underline | Table [Sh] Shape   |  [Se]   |
-| Clipboard  |      Font      |       Insert       | Editing |
+| [Pa]  [Cu] | [Fa] Face[Si] Size | [Ta]  [Pi] Picture |  [Fi]   |
+| [__]  [Co] | [Bo][It][Un]       | [__]  [Ch] Chart   |  [Re]   |
+| Paste      | [Co] Color         | Table [Sh] Shape   |  [Se]   |
+| Clipboard  |        Font        |       Insert       | Editing |
 ```
-demo/main.stet drew those. Build and run it, for any widths, with `stet run demo/main.stet -- 90 64 32`.
+Font is a row group, and the others are in columns. demo/main.stet drew those. Build and run it, for
+any widths, with `stet run demo/main.stet -- 100 64 32`.
 
 ## Using it
 Add it to your program with `stet add PATH_TO_THIS_FOLDER local/ribbon`.
@@ -54,67 +55,104 @@ in any unit. **Metrics** sets the number of rows (1 to 3), their height, and the
 
 | Call | What it gives |
 |-|-|
-| `Bar.new(groups, metrics = Metrics {})` | A bar with all its reductions worked out. It fails with `InvalidCommand` if a command has no size, linked commands have none in common, or a group's first command is linked. |
+| `Bar.new(groups, metrics = Metrics {})` | A bar with all its reductions worked out. It fails with `InvalidCommand` if a command has no size, linked commands have none in common, a group's first command is linked, or a row group has a strip that can only be large. |
 | `bar.layout(width)` | The bounds, caption, and buttons or menu of each group. |
 | `bar.full_width`, `bar.min_width()`, `bar.height` | The bar's extent. Given less than `min_width()`, a layout is still that wide, and you have to scroll or clip it. |
-| `bar.reductions` | The sequence: for each step, the group's position, the kind of change and the bar's new width. |
+| `bar.reductions` | The sequence: for each step, the group's position, the kind of change (`shrink`, `rewrap`, `remove_caption` or `fold`) and the bar's new width. |
 | `bar.reductions_needed(width)` | How many steps a width takes. If that hasn't changed, nor has the layout. |
+
+## Row groups
+Give a group `starting_rows`, from 1 to 3, and its buttons run in rows. It starts with at most that
+many, and takes more as the bar narrows, up to the bar's number. A bar can mix both kinds of group.
+```stet
+font = Group {
+  id: "font",
+  menu_width: 48,
+  starting_rows: 2,
+  commands: [
+    Command { id: "face", medium: 130 },
+    Command { id: "size", medium: 48, linked_to_previous: true },
+    Command { id: "bold", small: 24 },
+    Command { id: "italic", small: 24, linked_to_previous: true },
+    Command { id: "color", medium: 70, small: 24 },
+  ],
+}
+```
+A **strip** is a set of linked commands, or an unlinked command by itself. Its buttons touch, side by
+side. Strips run left to right, a column gap apart, and the rows are broken where the group comes out
+narrowest. No button is large: a strip starts medium if all its commands have that size, and else
+small. One whose only shared size is large is refused as `only_large`, naming its first command.
 
 ## What gives way first
 1. Commands shrink, from the least important to the most. Among equals, large buttons are restacked
    before labels are removed. A change that would save nothing waits until it would. If there are
-   two ways to make the same saving, the one that loses fewer sizes wins, and then this order decides.
+   two ways to make the same saving in columns, the one that loses fewer sizes wins, and then this order
+   decides. A row group takes more rows, one at a time, before any of its labels go. Each such rewrap
+   has the turn of restacking a large button that's as important as the group's least important strip.
 2. A group loses its caption when that's what keeps it wide.
 3. When nothing else is left, groups fold, the least important first. A group that's already as
    narrow as its menu button stays open.
 
-Linked commands use only the sizes that they all have, and stay in one column if it can hold them.
+Linked commands use only the sizes that they all have, and in columns they share one if it can hold them.
 A group, or a set of linked commands, is as important as its most important command. Since no step is
 ever undone, a group may fold, or the bar overflow, at a width where other sizes would have fit.
 
 For 10 groups of 10 commands, `Bar.new` takes about 0.5 ms, and `layout` 5 µs. The time and memory
 of `Bar.new` grow with the square of a group's size: one group of 1,000 commands takes about 0.5 s
-and 30 MB. On contrived widths, the time can grow with the cube.
+and 30 MB. On contrived widths, the time can grow with the cube. Row groups grow in the same way, and
+one of 1,000 commands takes about 0.2 s and 20 MB.
 
 ## What's proved
-`Bar.new` always ends, and never panics. It refuses a description only for the three faults above, and
+`Bar.new` always ends, and never panics. It refuses a description only for the four faults above, and
 accepts every other. That's for up to a billion groups and commands in all: it checks that limit on
 every call, and panics beyond it. The proof assumes that there's enough memory, and a single group of
 30,000 commands can need tens of gigabytes.
 
-These hold for every bar that it returns, at every width:
+These hold for every bar that it returns, at every width, and for both kinds of group:
 - Every command appears exactly once, as a button or in its group's menu, in its original order.
 - Narrowing the bar never gives a command a larger size, takes it out of a menu, or brings a caption
   back. Sizes go from large to medium to small, even where the medium button is the widest.
 - Each reduction makes the bar narrower, and the groups' rectangles end at the width that it reports.
   The whole saving comes out of what's shown of the group that it names.
 - A group is exactly as wide as its padding and what it shows: its menu button, or the wider of its
-  columns and its caption. Each button is right under the one before it, or at the top of a column
-  that's one gap further on.
+  buttons and its caption.
 - From `full_width` up, no group is folded, every caption is shown, and each command has the largest
-  size that it shares with those that it's linked to.
+  size that it shares with those that it's linked to, leaving out large in a row group. A row group has
+  no more rows than it was given to start with.
 - At `min_width()` and below, no group is wider than its menu button and padding.
 - The bar fits any width from `min_width()` up, with no more reductions than it needs.
 - Linked commands always have the same size.
 - A button has one of its command's sizes, at the width that you gave. A large one is as tall as all
-  the rows, and has its column to itself. Any other is one row tall, and no column has more buttons
-  than there are rows.
+  the rows, and any other is one row tall.
 - Buttons stay within the rows and their group's padding, and don't overlap each other or the caption.
   Groups don't overlap either.
 - `layout` never panics.
 
+In columns:
+- Each button is right under the one before it, or at the top of a column that's one gap further on.
+- A large button has its column to itself, and no column has more buttons than there are rows.
+
+In an open row group:
+- A strip is never split: its buttons touch, on one row. Each strip is one gap after the one before it,
+  or starts a lower row, in line with the first.
+- Reading the rows from left to right and top to bottom gives the commands in their original order.
+- No button is large, and there are no more rows than the bar has.
+
 The proofs fix the first and the last layout that far, but not which steps lie between. They would
-allow a bar that folded its groups without restacking them first, or that left a group as it was if
-its menu button was no narrower. The tests rule those out.
+allow a bar that folded its groups without restacking or rewrapping them first, or that left a group as
+it was if its menu button was no narrower. The tests rule those out.
 
 ## What's only tested
 - The order in which things give way, and that each stacking on the way is the narrowest for the sizes
   that it may use. Every step of generated bars is compared with a model that tries every stacking
-  (tests/model.tests), for up to three groups of six commands. Other tests look for anything that was
-  given up while a lesser loss would have done.
+  (tests/model.tests), for up to three groups of six commands. In columns, other tests look for anything
+  that was given up while a lesser loss would have done.
 - Which commands give way in a tie, and that only the order of the importances matters. These are
   tried on groups that are made to tie (tests/ties.tests).
-- That linked commands share a column.
+- Where a row group's rows break, how many it starts with and how they share the height, when it
+  rewraps, and which labels go. The model tries every break and every choice of labels
+  (tests/row_model.tests), for up to seven strips, and tests/rows.tests has worked examples.
+- That in columns, linked commands share a column.
 - That a reduction's `change` is the right kind, and that a refusal names a command that's at fault.
 - That buttons and captions are centered, and the exact heights of the bar, a caption and a menu button.
 

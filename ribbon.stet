@@ -1,5 +1,5 @@
-// Fits a tall toolbar to its width, by restacking each group's buttons into short columns, removing
-// captions and finally folding whole groups into menus.
+// Fits a tall toolbar to its width, by restacking each group's buttons into short columns or
+// wrapping them in rows, removing captions and finally folding whole groups into menus.
 //
 // Make a Bar when the commands change, and call its `layout` whenever the width does.
 
