@@ -68,7 +68,7 @@ many, and takes more as the bar narrows, up to the bar's number. A bar can mix b
 font = Group {
   id: "font",
   menu_width: 48,
-  starting_rows: 2,
+  starting_rows: 1,
   commands: [
     Command { id: "face", medium: 130 },
     Command { id: "size", medium: 48, linked_to_previous: true },
