@@ -1,23 +1,32 @@
 # Notes
 
 ## Open questions about the spec
-None.
+- Should a gallery stretch into the room that a reduction leaves over? For now it doesn't: nothing
+  stretches in a window that's narrower than the bar's full width. The ticket's words would have it
+  stretch, but that breaks rule 2, which the ticket doesn't name. Say Gallery (large 200, widest 320)
+  and Find (medium 60, small 24) fill a window of 277. In 276 Find loses its label, the bar is 241, and
+  Gallery would grow from 200 to 235 because the window got narrower. It stays 200, and the 35 are left
+  at the right. If rule 2 is only meant for the three sizes, and not for stretching, that can change.
 
 ## Rules that must always hold
 These are for groups in columns and row groups alike, unless they name one kind.
 1. I can reach every command exactly once, on the bar or in a menu, in the order that it was given.
-2. Making the window narrower never makes a command larger, or takes it out of a menu.
+2. Making the window narrower never makes a command larger, by its size or by stretching, or takes it
+   out of a menu.
 3. Every reduction makes the bar narrower, by narrowing something that I can see.
-4. Linked commands are always the same size as each other.
+4. Linked commands are always the same size as each other: large, medium or small.
 5. The bar fits my window if its reductions can make it fit, and takes no more of them than that needs.
 6. No button covers another or sticks out of its group, and no column or row group has more than
    three rows.
 7. A button only appears in a size that its command has, at the width that was given for that size.
+   Only a large button that can stretch may be wider than that, and never beyond its widest width.
 8. A valid description is always accepted.
 9. With enough room nothing is given up, except that a row group shows medium or small buttons in
    place of large ones. The bar doesn't overflow while a fold would narrow it.
 10. In an open row group, a strip is never split: its buttons touch, on one row. Reading the rows from
     left to right and top to bottom gives the commands in their original order.
+11. Stretching never makes the bar overflow, and never costs any command its size or any group its
+    caption.
 
 ## Other rules that a user would notice
 ### Every group
@@ -36,7 +45,8 @@ These are for groups in columns and row groups alike, unless they name one kind.
 - A button shrinks only when that narrows its group's columns or rows, so an unimportant command may
   keep a label that costs nothing while a more important one loses its own.
 - Only the order of the importances matters, and not how far apart they are.
-- Buttons and their caption are centered on each other. Spare width is left at the right of the bar.
+- Buttons and their caption are centered on each other. Width that no button stretches into is left at
+  the right of the bar.
 - A caption that holds up no shrinking or rewrap stays until all of those are done. It never comes back
   as the bar narrows.
 - A menu button is as tall as the whole bar, and its group has no caption rectangle.
@@ -58,6 +68,12 @@ These are for groups in columns and row groups alike, unless they name one kind.
   their columns from the top, and share none of them. So four that are 20, 20, 90 and 90 wide take 180
   as three and one, though two and two would take 110.
 - Stacked buttons keep their own widths, and line up at the top and left of their column.
+
+### Stretching
+- What a button takes comes out of the spare room even where a wider caption keeps its group from
+  growing. So the bar can end short of the window while a button could still stretch.
+- A command that's never large, because it's linked to one with no large size, takes no spare room.
+- A widest width may be 0, and like any that's no more than the large width, it has no effect.
 
 ### Row groups
 - A row group starts with the bar's number of rows if that's fewer than its own.
