@@ -90,13 +90,17 @@ fn add_if_narrower(
   claim identical(found[0].form, (old found).first()?.form else old form)
   claim if old form is :folded { ends_narrow(found, group, metrics) }
 
-  width = 2 * metrics.group_padding + match form {
+  width = form.width(group, metrics)
+  if found.last() is some(last) and last.width <= width { return }
+  found.push(Arrangement { form, width, turn })
+}
+
+// The width of the group in this form, with its padding.
+pub fn Form.width(self, group: Group, metrics: Metrics) -> Int {
+  2 * metrics.group_padding + match self {
     :open(open) => max(open.block.width, shown_caption_width(open, group))
     :folded => group.menu_width
   }
-
-  if found.last() is some(last) and last.width <= width { return }
-  found.push(Arrangement { form, width, turn })
 }
 
 fn shown_caption_width(open: Open, group: Group) -> Int {
