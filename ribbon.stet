@@ -12,6 +12,7 @@ import ./src/reductions {
   always_narrows, full_width_of, groups_width, reductions_of, rung_after, stays_on,
   more_groups_are_wider, one_more, reaches_the_ends,
 }
+import ./src/stretching { stretch }
 
 pub type Length = description.Length
 pub type PositiveLength = description.PositiveLength
@@ -40,7 +41,7 @@ pub type Bar {
   // The height is the same at every width, so that what's below the bar never jumps.
   pub readonly height: Int,
 
-  // The width before any reduction.
+  // The width before any reduction or stretching.
   pub readonly full_width: Int,
 
   // In the order that they're made as the bar narrows.
@@ -79,6 +80,7 @@ pub fn Bar.new(groups: [Group], metrics: Metrics = Metrics {}) -> Bar fails Inva
 pub fn Bar.min_width(self) -> Int { @width_after(@reductions.size) }
 
 // Lays the bar out with the fewest reductions that make it fit, or with all of them if none do.
+// Large buttons stretch into any room beyond the full width.
 pub fn Bar.layout(self, available_width: Int) -> Layout {
   spec made = @reductions[..@reductions_needed(available_width)]
 
@@ -121,6 +123,9 @@ pub fn Bar.layout(self, available_width: Int) -> Layout {
     rungs[reduction.group] += 1
   }
 
+  // The room that a reduction leaves over isn't handed out. A button that stretched into it would
+  // be wider than it is at the full width, so narrowing the bar would have made it larger.
+  var spare = if available_width > @full_width { available_width - @full_width } else { 0 }
   var groups = List<PlacedGroup>(), x = 0
   for at, ladder in @ladders {
     invariant groups.size == at and are_in_a_row(groups, @metrics.group_gap, @height)
@@ -130,14 +135,23 @@ pub fn Bar.layout(self, available_width: Int) -> Layout {
     proof more_groups_are_wider(@ladders, at + 1, @ladders.size, made)
     if at > 0 { x += @metrics.group_gap }
     arrangement = ladder.arrangements[rungs[at]]
-    groups.push(place(ladder.group, arrangement, x, @height, @metrics))
-    x += arrangement.width
+    groups.push(
+      if spare > 0 and ladder.group.has_a_widest() {
+        stretched = stretch(arrangement, ladder.group, edit spare, @metrics)
+        place(ladder.group, stretched, x, @height, @metrics)
+      } else {
+        place(ladder.group, arrangement, x, @height, @metrics)
+      }
+    )
+
+    x += groups[at].bounds.width
   }
 
-  Layout { groups, width: @width_after(count), height: @height }
+  Layout { groups, width: x, height: @height }
 }
 
-// How many of the reductions `layout` makes. Two widths with the same count have the same layout.
+// How many of the reductions `layout` makes. Two widths with the same count have the same layout,
+// apart from stretching.
 pub fn Bar.reductions_needed(self, available_width: Int) -> Int {
   claim 0 <= result <= @reductions.size
   claim result == @reductions.size or @width_after(result) <= available_width

@@ -30,6 +30,9 @@ pub data Command {
   medium: PositiveLength? = none,
   small: PositiveLength? = none,
 
+  // How far the large button may stretch, when the bar has room to spare.
+  widest: Length? = none,
+
   // A command with a higher importance shrinks later.
   importance: Int = 0,
 
@@ -61,6 +64,8 @@ pub data Group {
 }
 
 pub fn Group.is_in_rows(self) -> Bool { @starting_rows is not none }
+
+pub fn Group.has_a_widest(self) -> Bool { @commands.any(command => command.widest is not none) }
 
 // Its commands are valid, and in a row group none of them has to be large.
 pub spec fn Group.is_valid(self) -> Bool {
