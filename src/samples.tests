@@ -9,6 +9,7 @@ pub data CommandSample {
   large: SmallWidth,
   medium: SmallWidth,
   small: SmallWidth,
+  widest: SmallWidth? = none,
   missing_sizes: (ButtonSize?, ButtonSize?),
   importance: Importance,
   wants_link: Bool,
@@ -19,6 +20,10 @@ pub data GroupSample {
   menu_width: SmallWidth,
   caption_width: SmallWidth?,
 } where commands.size <= 12
+
+pub fn without_stretching(group: Group) -> Group {
+  Group { ..group, commands: group.commands.map(command => Command { ..command, widest: none }) }
+}
 
 // A command is linked as its sample wants, unless that would leave its run with no size. In a row
 // group, one that would only be large can be small too.
@@ -36,6 +41,7 @@ pub fn group_of(sample: GroupSample, id: Str, starting_rows: RowCount? = none) -
       large: if sizes.has(:large) { command.large } else { none },
       medium: if sizes.has(:medium) { command.medium } else { none },
       small: if sizes.has(:small) { command.small } else { none },
+      widest: command.widest,
       importance: command.importance,
       linked_to_previous,
     })

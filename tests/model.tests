@@ -234,6 +234,30 @@ fn opening_state(group: Group, metrics: Metrics) -> GroupState {
   GroupState { sets, stacking, caption: group.caption_width }
 }
 
+// Describes the bar as it is once the spare room is handed out, a unit at a time. Each goes to the
+// first large button that isn't yet at its widest.
+pub fn with_room_handed_out(groups: [Group], spare: Int) -> List<Group> {
+  var widened = copy groups, left = spare
+  for edit group in widened {
+    are_large = linked_sets(group).flat_map(
+      set => set.commands.map(_ => set.shared_sizes().has(:large) and group.starting_rows is none)
+    )
+
+    for at, edit command in group.commands {
+      while left > 0 and are_large[at] {
+        large = command.large else panic("a shared size is each command's")
+        if large >= (command.widest else 0) { break }
+        command.large = large + 1
+        left -= 1
+      }
+
+      command.widest = none
+    }
+  }
+
+  widened
+}
+
 // Returns the full bar, and then the bar after each reduction.
 pub fn frames_of(groups: [Group], metrics: Metrics) -> List<Frame> {
   var model = Model { groups: groups.map(group => opening_state(group, metrics)), metrics }

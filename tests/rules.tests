@@ -1,6 +1,6 @@
 // Checks the rules on generated bars, from nothing but the description and the rectangles.
 import ribbon { Bar, Button, Group, Layout, Metrics, PlacedGroup, Rect, RowCount }
-import ../src/samples { GroupSample, group_of }
+import ../src/samples { GroupSample, group_of, without_stretching }
 
 type Space = Int where 0 <= it <= 3
 
@@ -13,17 +13,21 @@ data BarSample {
   group_padding: Space,
 } where groups.size <= 4
 
-// Has the layouts at each reduction's width and on both sides of it, from the widest down.
+// Has the layouts at each reduction's width and on both sides of it, and at some with room to
+// spare, from the widest down.
 data Sweep { groups: List<Group>, metrics: Metrics, bar: Bar, layouts: List<(Int, Layout)> }
 
-fn sweep_of(sample: BarSample) -> Sweep {
+fn sweep_of(sample: BarSample, may_stretch: Bool = true) -> Sweep {
   BarSample { rows, column_gap, group_gap, group_padding, .. } = sample
   metrics = Metrics { rows, column_gap, group_gap, group_padding }
 
   // Each sample is tried all in columns, and then with its row groups.
   starting_rows: [RowCount?; 4] = if each(false, true) { sample.starting_rows } else { [none; 4] }
-  groups =
-    List.filled_by(sample.groups.size, at => group_of(sample.groups[at], "{at}", starting_rows[at]))
+  groups = List.filled_by(sample.groups.size, at => {
+    group = group_of(sample.groups[at], "{at}", starting_rows[at])
+    if may_stretch { group } else { without_stretching(group) }
+  })
+
   bar = Bar.new(groups, metrics)
   widths = ([bar.full_width] + bar.reductions.map(reduction => reduction.width)).flat_map(width => [
     width - 1,
@@ -31,7 +35,8 @@ fn sweep_of(sample: BarSample) -> Sweep {
     width + 1,
   ])
 
-  layouts = widths.sorted().reversed().map(width => (width, bar.layout(width)))
+  roomy = [3, 10, 30, 2000].map(spare => bar.full_width + spare)
+  layouts = (widths + roomy).sorted().reversed().map(width => (width, bar.layout(width)))
   Sweep { groups, metrics, bar, layouts }
 }
 
@@ -111,6 +116,21 @@ test "narrowing never makes a command larger, or brings a caption back" (sample:
   }
 }
 
+test "narrowing never widens the bar, or a button that keeps its size" (sample: BarSample) {
+  layouts = sweep_of(sample).layouts.map(((_, layout)) => layout)
+  for step in 1..layouts.size {
+    (wide, narrow) = (layouts[step - 1], layouts[step])
+    expect narrow.width <= wide.width
+    for position, group in narrow.groups {
+      :buttons(buttons) = group.content else continue
+      :buttons(before) = wide.groups[position].content else panic("{group.id} came out of its menu")
+      for at, button in buttons {
+        if button.size == before[at].size { expect button.bounds.width <= before[at].bounds.width }
+      }
+    }
+  }
+}
+
 test "each reduction narrows just the group that it names" (sample: BarSample) {
   sweep = sweep_of(sample)
   bar = sweep.bar
@@ -137,12 +157,31 @@ test "each reduction narrows just the group that it names" (sample: BarSample) {
   }
 }
 
-test "the layout is the widest one that fits" (sample: BarSample) {
-  sweep = sweep_of(sample)
+test "without stretching, the layout is the widest one that fits" (sample: BarSample) {
+  sweep = sweep_of(sample, may_stretch: false)
   widths = sweep.layouts.map(((_, layout)) => layout.width)
   expect widths.min() == sweep.bar.min_width()
   for (available, layout) in sweep.layouts {
     expect layout.width == (widths.filter(width => width <= available).max() else widths.min())
+  }
+}
+
+test "stretching costs no size or caption, and never makes the bar overflow" (sample: BarSample) {
+  sweep = sweep_of(sample)
+  bar = sweep.bar
+  plain = Bar.new(sweep.groups.map(without_stretching), sweep.metrics)
+  expect (bar.full_width, bar.min_width()) == (plain.full_width, plain.min_width())
+  expect bar.reductions == plain.reductions
+  for (available, layout) in sweep.layouts {
+    unstretched = plain.layout(available)
+    expect bar.reductions_needed(available) == plain.reductions_needed(available)
+    expect unstretched.width <= layout.width <= max(available, unstretched.width)
+    expect commands_in(layout) == commands_in(unstretched)
+    for at, group in layout.groups {
+      expect (group.caption is none) == (unstretched.groups[at].caption is none)
+    }
+
+    if available <= bar.full_width { expect layout == unstretched }
   }
 }
 
@@ -173,6 +212,14 @@ test "a button has one of its command's sizes, and stays within the rows" (sampl
     for at, button in buttons {
       command = group.commands[at]
       expect bottom(button.bounds) <= sample.rows * row
+      if button.size is :large
+          and command.large is some(large)
+          and command.widest is some(widest)
+          and widest > large {
+        expect large <= button.bounds.width <= widest and button.bounds.height == sample.rows * row
+        continue
+      }
+
       expect (some(button.bounds.width), button.bounds.height) == match button.size {
         :large => (command.large, sample.rows * row)
         :medium => (command.medium, row)

@@ -1,5 +1,7 @@
-// Worked examples of stretching.
-import ribbon { Bar, Button, Command, Group, Length, PositiveLength, Rect }
+// Worked examples of stretching, and a comparison with the model.
+import ribbon { Bar, Button, Command, Group, Length, Metrics, PositiveLength, Rect, RowCount }
+import ../src/samples { GroupSample, group_of }
+import ./model { with_room_handed_out }
 
 fn stretchy(id: Str, large: PositiveLength, widest: Length) -> Command {
   Command { id, large, widest }
@@ -107,4 +109,25 @@ test "the largest widest widths don't overflow" {
   most = 0x7fff_ffff
   bar = Bar.new([in_columns(List.filled(4, stretchy("huge", 1, most)))])
   expect bar.layout(Int.max_value()).width == 4 * most + 14
+}
+
+test "a stretched bar looks like one that was given the model's widths" (
+  samples: [(GroupSample, RowCount?); 3],
+  rows: RowCount,
+) {
+  has_row_groups = each(false, true)
+  groups = samples.map(
+    ((sample, starting_rows)) => group_of(
+      sample,
+      "group",
+      if has_row_groups { starting_rows } else { none },
+    )
+  )
+
+  metrics = Metrics { rows }
+  bar = Bar.new(groups, metrics)
+  for spare in [0, 1, 2, 5, 10, 20, 40, 80, 2000] {
+    widened = Bar.new(with_room_handed_out(groups, spare), metrics)
+    expect bar.layout(bar.full_width + spare) == widened.layout(widened.full_width)
+  }
 }
