@@ -4,11 +4,63 @@ import ./ribbon { Bar, Button, Content, Group, Metrics, PlacedGroup }
 
 pub proof fn narrowing_never_enlarges(bar: Bar, wide: Int, narrow: Int) {
   require narrow <= wide
-  claim bar.layout(narrow).width <= bar.layout(wide).width
   claim every at, group in bar.layout(narrow).groups {
     not has_grown(bar.layout(wide).groups[at].content, group.content)
   } by {
     bar.groups_only_shrink(bar.reductions_needed(wide), bar.reductions_needed(narrow), at)
+  }
+}
+
+pub proof fn narrowing_never_widens_the_bar(bar: Bar, wide: Int, narrow: Int) {
+  require narrow <= wide
+  claim bar.layout(narrow).width <= bar.layout(wide).width
+
+  spec less = bar.layout(narrow)
+  spec more = bar.layout(wide)
+  if narrow >= bar.full_width {
+    prove every at, group in less.groups { group.bounds.width <= more.groups[at].bounds.width }
+    narrower_groups_end_sooner(
+      less.groups,
+      more.groups,
+      bar.given_metrics().group_gap,
+      less.groups.size,
+    )
+  }
+}
+
+proof fn narrower_groups_end_sooner(
+  less: [PlacedGroup],
+  more: [PlacedGroup],
+  gap: Int,
+  count: Int,
+) {
+  require 0 <= count <= less.size and less.size == more.size
+  require every at, group in less {
+    group.bounds.width <= more[at].bounds.width
+      and group.bounds.x == (if at == 0 { 0 } else { less[at - 1].bounds.right() + gap })
+      and more[at].bounds.x == if at == 0 { 0 } else { more[at - 1].bounds.right() + gap }
+  }
+
+  claim if count > 0 {
+    less[count - 1].bounds.right() <= more[count - 1].bounds.right()
+  }
+
+  if count > 0 { narrower_groups_end_sooner(less, more, gap, count - 1) }
+}
+
+// A button that keeps its size never gets wider, so stretching can't make a command larger either.
+pub proof fn narrowing_never_stretches(bar: Bar, wide: Int, narrow: Int) {
+  require narrow <= wide
+  claim every at, group in bar.layout(narrow).groups {
+    not has_widened(bar.layout(wide).groups[at].content, group.content)
+  }
+}
+
+spec fn has_widened(before: Content, after: Content) -> Bool {
+  :buttons(now) = after else return false
+  :buttons(earlier) = before else return true
+  now.size != earlier.size or any at, button in now {
+    button.size == earlier[at].size and button.bounds.width > earlier[at].bounds.width
   }
 }
 
@@ -60,10 +112,14 @@ pub proof fn fits_whenever_it_can(bar: Bar, available_width: Int) {
   claim bar.layout(available_width).width >= bar.min_width()
 }
 
-// If the layout for some other width would fit too, it's no wider than the one that's given.
+// If the layout for some other width would fit too, it has no fewer reductions than the one that's
+// given. Unless it's stretched, it's no wider either.
 pub proof fn wastes_no_room(bar: Bar, available_width: Int, other_width: Int) {
   claim if bar.layout(other_width).width <= available_width {
-    bar.layout(other_width).width <= bar.layout(available_width).width
+    bar.reductions_needed(other_width) >= bar.reductions_needed(available_width)
+      and if other_width <= bar.full_width or bar.max_stretch() == 0 {
+        bar.layout(other_width).width <= bar.layout(available_width).width
+      }
   }
 }
 

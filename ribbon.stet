@@ -6,7 +6,7 @@
 pub module
 
 import ./src/arrangements { Arrangement, Ladder }
-import ./src/description
+import ./src/description { max_stretch_of }
 import ./src/layout { are_in_a_row, has_form, height_needed, place }
 import ./src/reductions {
   always_narrows, full_width_of, groups_width, reductions_of, rung_after, stays_on,
@@ -83,6 +83,7 @@ pub fn Bar.min_width(self) -> Int { @width_after(@reductions.size) }
 // Large buttons stretch into any room beyond the full width.
 pub fn Bar.layout(self, available_width: Int) -> Layout {
   spec made = @reductions[..@reductions_needed(available_width)]
+  spec room = max(available_width - @full_width, 0)
 
   claim never panics
   claim result.groups.size == @groups().size
@@ -94,8 +95,13 @@ pub fn Bar.layout(self, available_width: Int) -> Layout {
 
   claim are_in_a_row(result.groups, @metrics.group_gap, result.height)
 
-  // The width that the sequence promises is the one that the rectangles really take.
-  claim result.width == @width_after(made.size)
+  // The room beyond the full width is handed out from left to right.
+  claim every at, placed in result.groups {
+    placed.takes_its_share(@groups()[at], room - max_stretch_of(@groups(), at))
+  }
+
+  // The rectangles really take the width that the sequence promises, and what stretching adds.
+  claim 0 <= result.width - @width_after(made.size) <= min(room, @max_stretch())
   claim result.width == if result.groups.last() is some(last) { last.bounds.right() } else { 0 }
 
   // With enough room, nothing is given up.
@@ -111,7 +117,8 @@ pub fn Bar.layout(self, available_width: Int) -> Layout {
   claim every at, placed in result.groups {
     @reached(made.size, at) is some(reached)
       and has_form(placed, reached.form)
-      and placed.bounds.width == reached.width
+      and placed.bounds.width
+        == reached.width_with(@groups()[at].share(room - max_stretch_of(@groups(), at)), @metrics)
   }
 
   count = @reductions_needed(available_width)
@@ -129,7 +136,10 @@ pub fn Bar.layout(self, available_width: Int) -> Layout {
   var groups = List<PlacedGroup>(), x = 0
   for at, ladder in @ladders {
     invariant groups.size == at and are_in_a_row(groups, @metrics.group_gap, @height)
-    invariant x >= 0 and x == groups_width(@ladders, at, made) + max(at - 1, 0) * @metrics.group_gap
+    invariant spare == max(room - max_stretch_of(@groups(), at), 0) and x >= 0
+    invariant 0
+      <= x - groups_width(@ladders, at, made) - max(at - 1, 0) * @metrics.group_gap
+      <= room - spare
     invariant if at > 0 { x == groups[at - 1].bounds.right() }
 
     proof more_groups_are_wider(@ladders, at + 1, @ladders.size, made)
@@ -170,6 +180,9 @@ fn Bar.width_after(self, count: Int) -> Int {
 
 // The groups that the bar was made from.
 pub spec fn Bar.groups(self) -> [Group] { @ladders.map(ladder => ladder.group) }
+
+// How much its buttons can stretch in all.
+pub spec fn Bar.max_stretch(self) -> Int { max_stretch_of(@groups(), @groups().size) }
 
 // The metrics that the bar was made with.
 pub spec fn Bar.given_metrics(self) -> Metrics { @metrics }

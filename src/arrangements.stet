@@ -3,7 +3,7 @@
 import ./blocks { Block }
 import ./description { Group, InvalidCommand, Metrics, max_items }
 import ./runs { runs_of, strips_of }
-import ./steps { column_steps, gives_nothing_up, is_block_of, row_steps }
+import ./steps { column_steps, gives_nothing_up, is_block_of, is_packed, row_steps }
 import ./turns { Turn, caption_stage, folding_stage }
 
 pub data Open { block: Block, has_caption: Bool }
@@ -157,6 +157,22 @@ pub spec fn Arrangement.is_sound(self, group: Group, metrics: Metrics) -> Bool {
     :open(open) => room == max(open.block.width, shown_caption_width(open, group))
     :folded => room == group.menu_width
   }
+}
+
+// Like `is_sound`, but large buttons may have stretched.
+pub spec fn Arrangement.can_be_placed(self, group: Group, metrics: Metrics) -> Bool {
+  room = @width - 2 * metrics.group_padding
+  :open(open) = @form else return room == group.menu_width
+  room == max(open.block.width, shown_caption_width(open, group))
+    and (if open.has_caption { group.caption_width is not none })
+    and open.block.can_show(group.commands)
+    and is_packed(open.block, group, metrics)
+}
+
+// Its width once its buttons have stretched by this much.
+pub spec fn Arrangement.width_with(self, taken: Int, metrics: Metrics) -> Int {
+  :open(open) = @form else return @width
+  max(@width, open.block.width + taken + 2 * metrics.group_padding)
 }
 
 spec fn Form.is_sound(self, group: Group, metrics: Metrics) -> Bool {

@@ -13,9 +13,20 @@ pub fn Block.sizes(self) -> List<ButtonSize> { @slots.map(slot => slot.size) }
 pub spec fn Block.suits(self, commands: [Command]) -> Bool {
   @slots.size == commands.size
     and (every at, slot in @slots { commands[at].width_at(slot.size) == slot.width })
-    and every at in 1..commands.size {
-      if commands[at].linked_to_previous { @slots[at].size == @slots[at - 1].size }
-    }
+    and @keeps_links(commands)
+}
+
+// Like `suits`, but large slots may have stretched.
+pub spec fn Block.can_show(self, commands: [Command]) -> Bool {
+  @slots.size == commands.size
+    and (every at, slot in @slots { commands[at].allows(slot.size, slot.width) })
+    and @keeps_links(commands)
+}
+
+spec fn Block.keeps_links(self, commands: [Command]) -> Bool {
+  @slots.size == commands.size and every at in 1..commands.size {
+    if commands[at].linked_to_previous { @slots[at].size == @slots[at - 1].size }
+  }
 }
 
 pub spec fn Block.is_no_larger_than(self, other: Block) -> Bool {

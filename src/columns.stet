@@ -86,6 +86,6 @@ spec fn is_just_above(slot: Slot, x: Int, row: Int, metrics: Metrics) -> Bool {
   slot.x == x and slot.row + metrics.rows_taken(slot.size) == row
 }
 
-spec fn precedes(slot: Slot, x: Int, row: Int, metrics: Metrics) -> Bool {
+pub spec fn precedes(slot: Slot, x: Int, row: Int, metrics: Metrics) -> Bool {
   slot.x + slot.width <= x or (slot.x == x and slot.row + metrics.rows_taken(slot.size) <= row)
 }

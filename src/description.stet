@@ -92,6 +92,43 @@ pub spec fn Group.can_show(self, size: ButtonSize, at: Int) -> Bool {
   can_take(size, @commands, at) and if size is :large { @starting_rows is none }
 }
 
+// How much the command at this position can stretch, in a bar that has given nothing up.
+pub spec fn Group.max_stretch_at(self, at: Int) -> Int {
+  command = @commands.get(at) else return 0
+  large = command.large else return 0
+  widest = command.widest else return 0
+  if @can_show(:large, at) and widest > large { widest - large } else { 0 }
+}
+
+// How much the first few commands can stretch in all.
+pub spec fn Group.max_stretch_before(self, count: Int) -> Int {
+  claim result >= 0
+  claim if every command in @commands { command.widest is none } { result == 0 }
+
+  if count <= 0 { 0 } else { @max_stretch_before(count - 1) + @max_stretch_at(count - 1) }
+}
+
+pub spec fn Group.max_stretch(self) -> Int { @max_stretch_before(@commands.size) }
+
+// What the command at this position takes of the spare room, after those to its left.
+pub spec fn Group.share_at(self, at: Int, spare: Int) -> Int {
+  min(max(spare - @max_stretch_before(at), 0), @max_stretch_at(at))
+}
+
+// What it takes of the spare room in all.
+pub spec fn Group.share(self, spare: Int) -> Int { min(max(spare, 0), @max_stretch()) }
+
+// How much the first few groups can stretch in all.
+pub spec fn max_stretch_of(groups: [Group], count: Int) -> Int {
+  claim result >= 0
+
+  if 0 < count <= groups.size {
+    max_stretch_of(groups, count - 1) + groups[count - 1].max_stretch()
+  } else {
+    0
+  }
+}
+
 // The command at this position has the size, and so does every command that it's linked with.
 pub spec fn can_take(size: ButtonSize, commands: [Command], at: Int) -> Bool {
   every other, command in commands {
@@ -110,6 +147,16 @@ pub spec fn Command.has(self, size: ButtonSize) -> Bool {
   (size is :large and @large is not none)
     or (size is :medium and @medium is not none)
     or (size is :small and @small is not none)
+}
+
+// The width is the one that was given for the size, or a large one that's stretched no further than
+// the widest. This names the fields, so that it doesn't rely on the code's own `width_at`.
+pub spec fn Command.allows(self, size: ButtonSize, width: Int) -> Bool {
+  match size {
+    :large => @large is some(large) and large <= width <= max(large, @widest else 0)
+    :medium => @medium is some(medium) and width == medium
+    :small => @small is some(small) and width == small
+  }
 }
 
 pub data Metrics {

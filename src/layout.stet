@@ -33,11 +33,15 @@ pub fn place(
   height: Int,
   metrics: Metrics,
 ) -> PlacedGroup {
-  proved require arrangement.is_sound(group, metrics) and height >= height_needed(group, metrics)
+  proved require arrangement.can_be_placed(group, metrics)
+  proved require height >= height_needed(group, metrics)
   claim result.bounds == Rect { x, y: 0, width: arrangement.width, height }
   claim result.shows(group) and has_form(result, arrangement.form)
   claim result.is_tidy(group, metrics) and result.has_no_slack(group, metrics)
   claim if arrangement.form.is_full(group) { result.is_full(group) }
+  claim if arrangement.form is :open(open) and result.content is :buttons(buttons) {
+    every at, button in buttons { button.bounds.width == open.block.slots[at].width }
+  }
 
   bounds = Rect { x, y: 0, width: arrangement.width, height }
   content: Content = match arrangement.form {
@@ -120,7 +124,8 @@ pub spec fn height_needed(group: Group, metrics: Metrics) -> Int {
 }
 
 // It has exactly the group's commands, in their order. Each button has one of its command's sizes,
-// and linked commands have the same size. Everything has the width that was given for it.
+// and linked commands have the same size. Everything has the width that was given for it, or is a
+// large button that has stretched no further than its widest.
 pub spec fn PlacedGroup.shows(self, group: Group) -> Bool {
   commands = group.commands
   @id == group.id
@@ -130,17 +135,19 @@ pub spec fn PlacedGroup.shows(self, group: Group) -> Bool {
         and menu.button.width == group.menu_width
       :buttons(buttons) => buttons.size == commands.size and every at, button in buttons {
         button.id == commands[at].id
-          and has_given_width(button, commands[at])
+          and commands[at].allows(button.size, button.bounds.width)
           and if at > 0 and commands[at].linked_to_previous { button.size == buttons[at - 1].size }
       }
     }
 }
 
-// This names the fields, so that it doesn't rely on the code's own `width_at`.
-spec fn has_given_width(button: Button, command: Command) -> Bool {
-  (button.size is :large and command.large == button.bounds.width)
-    or (button.size is :medium and command.medium == button.bounds.width)
-    or (button.size is :small and command.small == button.bounds.width)
+// Each button is wider than was given by just its share of the spare room.
+pub spec fn PlacedGroup.takes_its_share(self, group: Group, spare: Int) -> Bool {
+  :buttons(buttons) = @content else return true
+  buttons.size == group.commands.size and every at, button in buttons {
+    group.commands[at].width_at(button.size) is some(given)
+      and button.bounds.width == given + group.share_at(at, spare)
+  }
 }
 
 // This names the sizes, so that it doesn't rely on the code's own `rows_taken`.

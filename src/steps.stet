@@ -160,11 +160,15 @@ pub spec fn are_steps_of(steps: [Step], group: Group, metrics: Metrics) -> Bool 
 pub spec fn is_block_of(block: Block, group: Group, metrics: Metrics) -> Bool {
   block.width <= group.commands.size * max_step
     and block.suits(group.commands)
-    and if group.starting_rows is none {
-      is_in_columns(block, metrics)
-    } else {
-      is_in_rows(block, group.commands, metrics)
-    }
+    and is_packed(block, group, metrics)
+}
+
+pub spec fn is_packed(block: Block, group: Group, metrics: Metrics) -> Bool {
+  if group.starting_rows is none {
+    is_in_columns(block, metrics)
+  } else {
+    is_in_rows(block, group.commands, metrics)
+  }
 }
 
 // Each command is at the largest size that it can be shown in, and a row group has no extra row.

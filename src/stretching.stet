@@ -1,7 +1,9 @@
 // Widens a group's large buttons into the room that the bar has to spare.
 import ./arrangements { Arrangement, Form, Open }
-import ./blocks { Block, Slot }
-import ./description { Command, Group, Metrics }
+import ./blocks { Block, Slot, width_of }
+import ./columns { is_in_columns, precedes }
+import ./description { Command, Group, Metrics, are_linked, can_take }
+import ./steps { gives_nothing_up, is_block_of, is_packed }
 
 // What the buttons take comes out of `spare`, even if a wider caption keeps the group from growing.
 pub fn stretch(
@@ -10,23 +12,52 @@ pub fn stretch(
   edit spare: Int,
   metrics: Metrics,
 ) -> Arrangement {
+  proved require arrangement.is_sound(group, metrics) and arrangement.form.is_full(group)
+  proved require 0 <= spare and arrangement.width + spare <= Int.max_value()
+  claim never panics
+  claim spare == old spare - group.share(old spare)
+  claim result.width == arrangement.width_with(group.share(old spare), metrics)
+  claim result.can_be_placed(group, metrics) and result.form.is_full(group)
+  claim arrangement.form is :open(before)
+    and result.form is :open(after)
+    and after.has_caption == before.has_caption
+    and is_stretch_of(after.block.slots, before.block.slots, group, old spare)
+
   :open(open) = arrangement.form else return arrangement
-  block = stretched(open.block, group.commands, spare)
+  block = stretched(open.block, group, spare, metrics)
   spare -= block.width - open.block.width
   form: Form = :open(Open { block, has_caption: open.has_caption })
   Arrangement { width: form.width(group, metrics), form, turn: arrangement.turn }
 }
 
 // A large button has its column to itself, so all that it takes moves the later slots along.
-fn stretched(block: Block, commands: [Command], spare: Int) -> Block {
+fn stretched(block: Block, group: Group, spare: Int, metrics: Metrics) -> Block {
+  proved require is_block_of(block, group, metrics) and gives_nothing_up(block, group)
+  proved require 0 <= spare and block.width + spare <= Int.max_value()
+  claim never panics
+  claim result.width == block.width + group.share(spare)
+  claim result.can_show(group.commands) and is_packed(result, group, metrics)
+  claim is_stretch_of(result.slots, block.slots, group, spare)
+
   var slots = List<Slot>(), taken = 0
   for at, slot in block.slots {
-    extra = min(room_in(slot, commands[at]), spare - taken)
+    invariant slots.size == at and taken == min(spare, group.max_stretch_before(at))
+    invariant is_stretch_of(slots, block.slots, group, spare)
+
+    proof large_is_shared(block, group.commands, at)
+    extra = min(room_in(slot, group.commands[at]), spare - taken)
     slots.push(Slot { ..slot, x: slot.x + taken, width: slot.width + extra })
     taken += extra
   }
 
-  Block { slots, width: block.width + taken }
+  wider = Block { slots, width: block.width + taken }
+  proof if group.starting_rows is none {
+    stays_in_columns(wider, block, group, spare, metrics)
+  } else {
+    prove wider.slots == block.slots
+  }
+
+  wider
 }
 
 // How much wider the slot may become.
@@ -36,4 +67,118 @@ fn room_in(slot: Slot, command: Command) -> Int {
   } else {
     0
   }
+}
+
+// Each slot has taken its share of the spare room, and has moved along by the shares before it.
+pub spec fn is_stretch_of(slots: [Slot], before: [Slot], group: Group, spare: Int) -> Bool {
+  slots.size <= before.size and every at, slot in slots {
+    slot.size == before[at].size
+      and slot.row == before[at].row
+      and slot.x == before[at].x + min(spare, group.max_stretch_before(at))
+      and slot.width == before[at].width + group.share_at(at, spare)
+  }
+}
+
+// The slots are a whole block in columns, stretched, and only its large ones could stretch.
+spec fn stretches_columns(
+  slots: [Slot],
+  before: Block,
+  group: Group,
+  spare: Int,
+  metrics: Metrics,
+) -> Bool {
+  spare >= 0
+    and slots.size == before.slots.size
+    and is_in_columns(before, metrics)
+    and is_stretch_of(slots, before.slots, group, spare)
+    and every at, slot in before.slots { slot.size is :large or group.max_stretch_at(at) == 0 }
+}
+
+proof fn stays_in_columns(after: Block, before: Block, group: Group, spare: Int, metrics: Metrics) {
+  require stretches_columns(after.slots, before, group, spare, metrics)
+  require after.width == before.width + min(spare, group.max_stretch_before(after.slots.size))
+  claim is_in_columns(after, metrics)
+
+  spec slots = after.slots
+  prove every count in 0..=slots.size {
+    width_of(slots[..count])
+      == width_of(before.slots[..count]) + min(spare, group.max_stretch_before(count))
+  } by {
+    reach_grows(slots, before, group, spare, metrics, count)
+  }
+
+  prove every at, slot in slots { slot.is_within(after.width, metrics) } by {
+    max_stretch_grows(group, at + 1, slots.size)
+  }
+
+  prove every at, slot in slots {
+    every earlier in 0..at { precedes(slots[earlier], slot.x, slot.row, metrics) }
+  } by {
+    max_stretch_grows(group, earlier + 1, at)
+    column_moves_as_one(slots, before, group, spare, metrics, earlier, at)
+  }
+}
+
+proof fn reach_grows(
+  slots: [Slot],
+  before: Block,
+  group: Group,
+  spare: Int,
+  metrics: Metrics,
+  count: Int,
+) {
+  require stretches_columns(slots, before, group, spare, metrics) and 0 <= count <= slots.size
+  claim width_of(slots[..count])
+    == width_of(before.slots[..count]) + min(spare, group.max_stretch_before(count))
+
+  if count > 0 { reach_grows(slots, before, group, spare, metrics, count - 1) }
+}
+
+proof fn column_moves_as_one(
+  slots: [Slot],
+  before: Block,
+  group: Group,
+  spare: Int,
+  metrics: Metrics,
+  first: Int,
+  last: Int,
+) {
+  require stretches_columns(slots, before, group, spare, metrics)
+    and 0 <= first <= last < slots.size
+  claim if before.slots[first].x == before.slots[last].x {
+    group.max_stretch_before(first) == group.max_stretch_before(last)
+  }
+
+  if first < last {
+    column_moves_as_one(slots, before, group, spare, metrics, first, last - 1)
+  }
+}
+
+proof fn max_stretch_grows(group: Group, few: Int, many: Int) {
+  require 0 <= few <= many
+  claim group.max_stretch_before(few) <= group.max_stretch_before(many)
+
+  if few < many { max_stretch_grows(group, few, many - 1) }
+}
+
+proof fn large_is_shared(block: Block, commands: [Command], at: Int) {
+  require block.suits(commands) and 0 <= at < commands.size
+  claim if block.slots[at].size is :large { can_take(:large, commands, at) }
+
+  prove every other in 0..commands.size {
+    if are_linked(commands, min(at, other), max(at, other) + 1) {
+      block.slots[other].size == block.slots[at].size
+    }
+  } by {
+    links_share_a_size(block, commands, min(at, other), max(at, other))
+  }
+}
+
+proof fn links_share_a_size(block: Block, commands: [Command], first: Int, last: Int) {
+  require block.suits(commands) and 0 <= first <= last < commands.size
+  claim if are_linked(commands, first, last + 1) {
+    block.slots[first].size == block.slots[last].size
+  }
+
+  if first < last { links_share_a_size(block, commands, first, last - 1) }
 }
