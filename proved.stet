@@ -18,7 +18,6 @@ pub proof fn narrowing_never_widens_the_bar(bar: Bar, wide: Int, narrow: Int) {
   spec less = bar.layout(narrow)
   spec more = bar.layout(wide)
   if narrow >= bar.full_width {
-    prove every at, group in less.groups { group.bounds.width <= more.groups[at].bounds.width }
     narrower_groups_end_sooner(
       less.groups,
       more.groups,

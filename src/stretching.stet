@@ -44,7 +44,6 @@ fn stretched(block: Block, group: Group, spare: Int, metrics: Metrics) -> Block 
     invariant slots.size == at and taken == min(spare, group.max_stretch_before(at))
     invariant is_stretch_of(slots, block.slots, group, spare)
 
-    proof large_is_shared(block, group.commands, at)
     extra = min(room_in(slot, group.commands[at]), spare - taken)
     slots.push(Slot { ..slot, x: slot.x + taken, width: slot.width + extra })
     taken += extra
@@ -103,8 +102,6 @@ proof fn stays_in_columns(after: Block, before: Block, group: Group, spare: Int,
   prove every count in 0..=slots.size {
     width_of(slots[..count])
       == width_of(before.slots[..count]) + min(spare, group.max_stretch_before(count))
-  } by {
-    reach_grows(slots, before, group, spare, metrics, count)
   }
 
   prove every at, slot in slots { slot.is_within(after.width, metrics) } by {
@@ -117,21 +114,6 @@ proof fn stays_in_columns(after: Block, before: Block, group: Group, spare: Int,
     max_stretch_grows(group, earlier + 1, at)
     column_moves_as_one(slots, before, group, spare, metrics, earlier, at)
   }
-}
-
-proof fn reach_grows(
-  slots: [Slot],
-  before: Block,
-  group: Group,
-  spare: Int,
-  metrics: Metrics,
-  count: Int,
-) {
-  require stretches_columns(slots, before, group, spare, metrics) and 0 <= count <= slots.size
-  claim width_of(slots[..count])
-    == width_of(before.slots[..count]) + min(spare, group.max_stretch_before(count))
-
-  if count > 0 { reach_grows(slots, before, group, spare, metrics, count - 1) }
 }
 
 proof fn column_moves_as_one(
@@ -159,26 +141,4 @@ proof fn max_stretch_grows(group: Group, few: Int, many: Int) {
   claim group.max_stretch_before(few) <= group.max_stretch_before(many)
 
   if few < many { max_stretch_grows(group, few, many - 1) }
-}
-
-proof fn large_is_shared(block: Block, commands: [Command], at: Int) {
-  require block.suits(commands) and 0 <= at < commands.size
-  claim if block.slots[at].size is :large { can_take(:large, commands, at) }
-
-  prove every other in 0..commands.size {
-    if are_linked(commands, min(at, other), max(at, other) + 1) {
-      block.slots[other].size == block.slots[at].size
-    }
-  } by {
-    links_share_a_size(block, commands, min(at, other), max(at, other))
-  }
-}
-
-proof fn links_share_a_size(block: Block, commands: [Command], first: Int, last: Int) {
-  require block.suits(commands) and 0 <= first <= last < commands.size
-  claim if are_linked(commands, first, last + 1) {
-    block.slots[first].size == block.slots[last].size
-  }
-
-  if first < last { links_share_a_size(block, commands, first, last - 1) }
 }
