@@ -35,6 +35,8 @@ pub fn place(
 ) -> PlacedGroup {
   proved require arrangement.can_be_placed(group, metrics)
   proved require height >= height_needed(group, metrics)
+  proved require 0 <= x and x + arrangement.width <= Int.max_value()
+  claim never panics
   claim result.bounds == Rect { x, y: 0, width: arrangement.width, height }
   claim result.shows(group) and has_form(result, arrangement.form)
   claim result.is_tidy(group, metrics) and result.has_no_slack(group, metrics)
