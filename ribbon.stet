@@ -144,17 +144,15 @@ pub fn Bar.layout(self, available_width: Int) -> Layout {
 
     proof more_groups_are_wider(@ladders, at + 1, @ladders.size, made)
     if at > 0 { x += @metrics.group_gap }
-    arrangement = ladder.arrangements[rungs[at]]
-    groups.push(
-      if spare > 0 and ladder.group.has_a_widest() {
-        stretched = stretch(arrangement, ladder.group, edit spare, @metrics)
-        place(ladder.group, stretched, x, @height, @metrics)
-      } else {
-        place(ladder.group, arrangement, x, @height, @metrics)
-      }
-    )
+    unstretched = ladder.arrangements[rungs[at]]
+    arrangement = if spare > 0 and ladder.group.has_a_widest() {
+      stretch(unstretched, ladder.group, edit spare, @metrics)
+    } else {
+      unstretched
+    }
 
-    x += groups[at].bounds.width
+    groups.push(place(ladder.group, arrangement, x, @height, @metrics))
+    x += arrangement.width
   }
 
   Layout { groups, width: x, height: @height }

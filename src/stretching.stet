@@ -2,7 +2,7 @@
 import ./arrangements { Arrangement, Form, Open }
 import ./blocks { Block, Slot, width_of }
 import ./columns { is_in_columns, precedes }
-import ./description { Command, Group, Metrics, are_linked, can_take }
+import ./description { Command, Group, Metrics }
 import ./steps { gives_nothing_up, is_block_of, is_packed }
 
 // What the buttons take comes out of `spare`, even if a wider caption keeps the group from growing.
