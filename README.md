@@ -57,9 +57,25 @@ in any unit. **Metrics** sets the number of rows (1 to 3), their height, and the
 |-|-|
 | `Bar.new(groups, metrics = Metrics {})` | A bar with all its reductions worked out. It fails with `InvalidCommand` if a command has no size, linked commands have none in common, a group's first command is linked, or a row group has a strip that can only be large. |
 | `bar.layout(width)` | The bounds, caption, and buttons or menu of each group. |
-| `bar.full_width`, `bar.min_width()`, `bar.height` | The bar's extent. Given less than `min_width()`, a layout is still that wide, and you have to scroll or clip it. |
+| `bar.full_width`, `bar.min_width()`, `bar.height` | The bar's extent, without stretching. Given less than `min_width()`, a layout is still that wide, and you have to scroll or clip it. |
 | `bar.reductions` | The sequence: for each step, the group's position, the kind of change (`shrink`, `rewrap`, `remove_caption` or `fold`) and the bar's new width. |
-| `bar.reductions_needed(width)` | How many steps a width takes. If that hasn't changed, nor has the layout. |
+| `bar.reductions_needed(width)` | How many steps a width takes. If that hasn't changed, nor has the layout, except that buttons may stretch above `full_width`. |
+
+## Stretching
+Give a command `widest`, and its large button may stretch that far, as a gallery would want to.
+```stet
+styles = Command { id: "styles", large: 200, medium: 90, widest: 320 }
+```
+The spare room is the available width less `full_width`. It's handed out from left to right, whatever
+the importances or links: each large button takes all that it can, and the next has what's left.
+Anything still over stays at the right. A stretched button's column widens with it, and `layout.width`
+is the width that the bar really takes.
+
+Only large buttons stretch, so nothing does in a row group or a menu. `widest` has no effect on a command
+with no large size, or one that's already that wide, and it never changes the reductions.
+
+Nothing stretches below `full_width`, even where a reduction leaves room over, since a button would then
+grow as the window narrowed.
 
 ## Row groups
 Give a group `starting_rows`, from 1 to 3, and its buttons run in rows. It starts with at most that
@@ -111,9 +127,11 @@ every call, and panics beyond it. The proof assumes that there's enough memory, 
 These hold for every bar that it returns, at every width, and for both kinds of group:
 - Every command appears exactly once, as a button or in its group's menu, in its original order.
 - Narrowing the bar never gives a command a larger size, takes it out of a menu, or brings a caption
-  back. Sizes go from large to medium to small, even where the medium button is the widest.
+  back. Sizes go from large to medium to small, even where the medium button is the widest. Nor does it
+  widen the bar, or a button that keeps its size.
 - Each reduction makes the bar narrower, and the groups' rectangles end at the width that it reports.
   The whole saving comes out of what's shown of the group that it names.
+- A layout's width is where its last group ends, stretched or not.
 - A group is exactly as wide as its padding and what it shows: its menu button, or the wider of its
   buttons and its caption.
 - From `full_width` up, no group is folded, every caption is shown, and each command has the largest
@@ -122,8 +140,10 @@ These hold for every bar that it returns, at every width, and for both kinds of 
 - At `min_width()` and below, no group is wider than its menu button and padding.
 - The bar fits any width from `min_width()` up, with no more reductions than it needs.
 - Linked commands always have the same size.
-- A button has one of its command's sizes, at the width that you gave. A large one is as tall as all
-  the rows, and any other is one row tall.
+- A button has one of its command's sizes, at the width that you gave, except that a large one may
+  stretch as far as its `widest`. A large one is as tall as all the rows, and any other is one row tall.
+- Each button stretches by exactly its share of the room beyond `full_width`, handed out from the left.
+  As above, the bar still fits, and no command loses its size or group its caption.
 - Buttons stay within the rows and their group's padding, and don't overlap each other or the caption.
   Groups don't overlap either.
 - `layout` never panics.
@@ -152,6 +172,9 @@ it was if its menu button was no narrower. The tests rule those out.
 - Where a row group's rows break, how many it starts with and how they share the height, when it
   rewraps, and which labels go. The model tries every break and every choice of labels
   (tests/row_model.tests), for up to seven strips, and tests/rows.tests has worked examples.
+- That `widest` changes neither `full_width` nor the reductions. Generated bars are compared with the
+  same bars without it (tests/rules.tests). Stretched ones are also compared with bars that were given
+  those widths to begin with, and tests/stretching.tests has worked examples.
 - That in columns, linked commands share a column.
 - That a reduction's `change` is the right kind, and that a refusal names a command that's at fault.
 - That buttons and captions are centered, and the exact heights of the bar, a caption and a menu button.
