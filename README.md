@@ -119,34 +119,43 @@ and 30 MB. On contrived widths, the time can grow with the cube. Row groups grow
 one of 1,000 commands takes about 0.2 s and 20 MB.
 
 ## What's proved
-`Bar.new` always ends, and never panics. It refuses a description only for the four faults above, and
-accepts every other. That's for up to a billion groups and commands in all: it checks that limit on
-every call, and panics beyond it. The proof assumes that there's enough memory, and a single group of
-30,000 commands can need tens of gigabytes.
+`Bar.new` refuses every description that has one of the four faults above, and accepts every other. It
+always ends, and neither it nor `layout` panics, within these limits:
+- A bar has at most a billion groups and commands in all. `Bar.new` checks that on every call, and panics
+  beyond it.
+- There's enough memory. A single group of 30,000 commands can need tens of gigabytes.
+- Your numbers are in range. A button's width and a row's height are at least 1, other lengths are at least
+  0, none is over 2,147,483,647, and a row count is from 1 to 3. If the compiler can't tell, that's checked
+  as you make the Command, Group or Metrics, so a button measured as 0 panics there.
 
-These hold for every bar that it returns, at every width, and for both kinds of group:
+The rest holds for every bar, at every width.
+
+Commands and buttons:
 - Every command appears exactly once, as a button or in its group's menu, in its original order.
-- Narrowing the bar never gives a command a larger size, takes it out of a menu, or brings a caption
-  back. Sizes go from large to medium to small, even where the medium button is the widest. Nor does it
-  widen the bar, or a button that keeps its size.
-- Each reduction makes the bar narrower, and the groups' rectangles end at the width that it reports.
-  The whole saving comes out of what's shown of the group that it names.
-- A layout's width is where its last group ends, stretched or not.
-- A group is exactly as wide as its padding and what it shows: its menu button, or the wider of its
-  buttons and its caption.
-- From `full_width` up, no group is folded, every caption is shown, and each command has the largest
-  size that it shares with those that it's linked to, leaving out large in a row group. A row group has
-  no more rows than it was given to start with.
-- At `min_width()` and below, no group is wider than its menu button and padding.
-- The bar fits any width from `min_width()` up, with no more reductions than it needs.
 - Linked commands always have the same size.
 - A button has one of its command's sizes, at the width that you gave, except that a large one may
   stretch as far as its `widest`. A large one is as tall as all the rows, and any other is one row tall.
-- Each button stretches by exactly its share of the room beyond `full_width`, handed out from the left.
-  As above, the bar still fits, and no command loses its size or group its caption.
-- Buttons stay within the rows and their group's padding, and don't overlap each other or the caption.
-  Groups don't overlap either.
-- `layout` never panics.
+- Buttons stay within the rows, inside their group and clear of its padding. They don't overlap each other
+  or the caption, and groups don't overlap either.
+- A group is exactly as wide as its padding and what it shows: its menu button, or the wider of its
+  buttons and its caption. A layout's width is where its last group ends.
+
+With room to spare, from `full_width` up:
+- No group is folded, and every caption is shown.
+- Each command is at its largest size, and linked commands are at the largest that they all have. A row
+  group goes no larger than medium, and has no more rows than `starting_rows`.
+- The room beyond `full_width` goes to the large buttons from left to right. Each takes all that it can, up
+  to its `widest`. Below `full_width`, nothing stretches.
+
+As the bar narrows:
+- No command gets a larger size or comes out of a menu, and no caption comes back.
+- The bar never gets wider, and nor does a button that keeps its size. One that goes down a size can get
+  wider, as when its medium width is more than its large one.
+- Each reduction makes the bar narrower, and leaves it at the width that it reports. The whole saving comes
+  out of something that's shown, in the group that it names.
+- The bar fits any width from `min_width()` up, stretched or not. A layout makes the reductions in order,
+  and stops as soon as it fits.
+- At `min_width()` and below, no group is wider than its menu button and padding.
 
 In columns:
 - Each button is right under the one before it, or at the top of a column that's one gap further on.
@@ -158,9 +167,8 @@ In an open row group:
 - Reading the rows from left to right and top to bottom gives the commands in their original order.
 - No button is large, and there are no more rows than the bar has.
 
-The proofs fix the first and the last layout that far, but not which steps lie between. They would
-allow a bar that folded its groups without restacking or rewrapping them first, or that left a group as
-it was if its menu button was no narrower. The tests rule those out.
+The proofs don't say that the reductions are well chosen. They would allow a bar that never stacked or
+rewrapped its buttons, kept every label, and only folded its groups. That choice is only tested.
 
 ## What's only tested
 - The order in which things give way, and that each stacking on the way is the narrowest for the sizes
@@ -172,12 +180,10 @@ it was if its menu button was no narrower. The tests rule those out.
 - Where a row group's rows break, how many it starts with and how they share the height, when it
   rewraps, and which labels go. The model tries every break and every choice of labels
   (tests/row_model.tests), for up to seven strips, and tests/rows.tests has worked examples.
-- That `widest` changes neither `full_width` nor the reductions. Generated bars are compared with the
-  same bars without it (tests/rules.tests). Stretched ones are also compared with bars that were given
-  those widths to begin with, and tests/stretching.tests has worked examples.
-- That in columns, linked commands share a column.
+- That `widest` changes neither `full_width` nor the reductions, so that adding it never makes anything
+  give way sooner. Generated bars are compared with the same bars without it (tests/rules.tests).
+  Stretched ones are also compared with bars that were given those widths to begin with, and
+  tests/stretching.tests has worked examples.
+- That in columns, linked commands share a column if one can hold them.
 - That a reduction's `change` is the right kind, and that a refusal names a command that's at fault.
 - That buttons and captions are centered, and the exact heights of the bar, a caption and a menu button.
-
-The ranges of lengths and of the row count are checked where you make a value, at run time if the
-compiler can't tell.
