@@ -1,5 +1,64 @@
 # Reviews
 
+## 2027-01-08, second review, at bd658d3
+**One bug found:** a program that uses the package can't be released. I saw no wrong layout.
+
+### Bug 1: `stet release` fails in a program that uses the package
+**Input.** Make a program with `stet new app tool`, and remove the starter's src/rules.stet, src/main.tests
+and test/. Run `stet add PATH_TO_THIS_FOLDER local/ribbon`, as README.md says. Put README.md's first example
+in src/main.stet, or just this, and run `stet release`:
+```stet
+import local/ribbon { Bar }
+
+fn main() { Console.print("{Bar.new([]).layout(100).width}") }
+```
+**The right answer** is a release in out/. SPEC.md asks for "a package that other programs import", and
+`stet release` is how a program is shipped. These programs have no claims or `must` lines of their own.
+
+**What it did.** It built nothing, and exited with 1:
+```text
+deps/local.ribbon/src/runs.stet:67: not proved: no proof was found. The search reached its limit where the function ends at line 95, …
+  It couldn't prove `are_strips_of(result, group)`.
+  47 more claims are held up by this one, …
+The release wasn't built.
+release: FAILED: the claim at deps/local.ribbon/src/runs.stet:67 isn't proved.
+```
+- It failed in all three programs that I tried, with Stet 55. `--fresh`, `--thorough`, `--no-tests` and
+  `--lib js` fail in the same way, and so does the program's `stet prove`, with or without `--thorough`.
+- The starter releases with the package added but not imported. `stet run` and `stet build` work with it imported.
+- It doesn't show from inside this project. In a clean clone, `stet prove` passes, and so does
+  `stet release --no-tests`, of the package and of demo/main.stet. Even `stet prove deps` passes in the
+  program, and its release still fails afterward. So check a fix from a separate program.
+
+### What else I tried
+All but the demo went through a separate program that added the package with `stet add`.
+- Larger groups: 3,000 random bars, with up to five groups of 6 to 30 commands, and 82,827 reductions. Each
+  step's width and the order of the shrinks, rewraps and folds agreed with a model that I wrote in Python.
+  Each step had the right kind, no command shrank before it was due, linked commands shared their column,
+  and buttons were centered.
+- The same bars with one thing changed: every width multiplied by 1,000,003, the importances spread out,
+  every `widest` removed, or the last group removed. Nothing else changed that shouldn't have.
+- Builds for JavaScript and WebAssembly gave the same answers as the native one on 1,500 bars, including
+  widths of 2,147,483,647 and the least and greatest importances. So did 64 tasks that shared each Bar.
+- Speed. A search of 10,000 repeating patterns for a slow one found nothing worse than 1 s for a group of
+  1,000 commands, and 5 s for 2,000. 300,000 groups of three took 2 s and 600 MB. A group of 30,000 commands
+  took under 0.1 s if they had one size or were all linked. I didn't run 30,000 that shrink separately.
+- The demo, at every width from 0 to 120, at -5 and the greatest Int, and with arguments that aren't widths.
+
+### For the owner to decide
+README.md or NOTES.md allows each of these, and they follow on from the eight below. The metrics are the
+defaults, and a menu button is 40.
+
+9. **A group can fold to save one pixel.** One group has A (large 41), and another has Gallery (large 400,
+   importance 1). From 458 to 457, A goes into a menu of one command. At 456 Gallery folds too, and A stays
+   in its menu. The bar is then 97 wide, and would be 98 with A showing.
+10. **An empty group's caption outlasts the most important label.** An empty group has a caption of 80, and
+    another has one command (medium 70, small 24, importance 9). From 167 to 166, that command loses its
+    label, and the caption stays over nothing. A program that hides all of a group's commands would meet this.
+11. **A link takes sizes away without warning, even with room to spare.** Paste (large 44, medium 70, small 24,
+    importance 9) is always small if an arrow (small 24) is linked to it. If Paste is only large, the bar is
+    refused. So a large button can't be kept together with a small one, since a link also means the same size.
+
 ## 2027-01-08, at a350d5d
 **No bug found.**
 
