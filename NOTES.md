@@ -1,18 +1,10 @@
 # Notes
 
-## Open questions about the spec
-- Should a gallery stretch into the room that a reduction leaves over? For now it doesn't: nothing
-  stretches in a window that's narrower than the bar's full width. The ticket's words would have it
-  stretch, but that breaks rule 2, which the ticket doesn't name. Say Gallery (large 200, widest 320)
-  and Find (medium 60, small 24) fill a window of 277. In 276 Find loses its label, the bar is 241, and
-  Gallery would grow from 200 to 235 because the window got narrower. It stays 200, and the 35 are left
-  at the right. If rule 2 is only meant for the three sizes, and not for stretching, that can change.
-
 ## Rules that must always hold
 These are for groups in columns and row groups alike, unless they name one kind.
 1. I can reach every command exactly once, on the bar or in a menu, in the order that it was given.
 2. Making the window narrower never makes a command larger, by its size or by stretching, or takes it
-   out of a menu.
+   out of a menu. So nothing stretches into the room that a reduction leaves over.
 3. Every reduction makes the bar narrower, by narrowing something that I can see.
 4. Linked commands are always the same size as each other: large, medium or small.
 5. The bar fits my window if its reductions can make it fit, and takes no more of them than that needs.
