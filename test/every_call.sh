@@ -1,0 +1,83 @@
+#!/bin/sh
+# A release only proves the package's claims that its program reaches. This program makes every
+# call, and has claims that rest on the package's, so it needs the proofs that any other would.
+set -eu
+. test/programs.sh
+
+new_program every_call <<'END'
+import local/ribbon { Bar, Command, Group, Layout, Metrics, PositiveLength }
+import random
+
+fn fitted(bar: Bar, width: Int) -> Layout {
+  claim result.width <= max(width, bar.min_width())
+  claim result.groups.size == bar.groups().size
+
+  bar.layout(width)
+}
+
+fn draw_width(edit rng: random.Rng) -> PositiveLength? {
+  if rng.below(4) == 0 { none } else { 1 + rng.below(90) }
+}
+
+fn draw_group(edit rng: random.Rng) -> Group {
+  commands = List.filled_by(rng.below(7), at => Command {
+    id: "{at}",
+    large: draw_width(edit rng),
+    medium: draw_width(edit rng),
+    small: draw_width(edit rng),
+    widest: rng.below(200),
+    importance: rng.below(3),
+    linked_to_previous: at > 0 and rng.below(4) == 0,
+  })
+
+  Group {
+    id: "group",
+    commands,
+    menu_width: 1 + rng.below(60),
+    caption_width: if rng.below(2) == 0 { none } else { rng.below(120) },
+    starting_rows: if rng.below(2) == 0 { none } else { 1 + rng.below(3) },
+  }
+}
+
+fn print_layout(layout: Layout) {
+  Console.print("{layout.width} by {layout.height}")
+  for group in layout.groups {
+    Console.print("group at {group.bounds}")
+    if group.caption is some(bounds) { Console.print("caption at {bounds}") }
+    match group.content {
+      :buttons(buttons) => for button in buttons {
+        Console.print("{button.size.name} {button.id} at {button.bounds}")
+      }
+      :menu(menu) => Console.print("menu of {menu.commands} at {menu.button}")
+    }
+  }
+}
+
+fn main() {
+  var rng = random.new(1)
+  for _ in 0..500 {
+    groups = List.filled_by(rng.below(4), _ => draw_group(edit rng))
+    bar = Bar.new(groups, Metrics { rows: 1 + rng.below(3) }) catch refusal {
+      Console.print("{refusal}")
+      continue
+    }
+
+    Console.print("{bar.full_width} {bar.min_width()} {bar.height} {bar.reductions}")
+    for width in 0..bar.full_width + 200 by 50 {
+      Console.print("{width} needs {bar.reductions_needed(width)}")
+      print_layout(fitted(bar, width))
+    }
+  }
+}
+END
+
+for call in $(sed -n 's/^pub fn [A-Za-z]*\(\.[a-z_]*(\).*/\1/p' "$package/ribbon.stet"); do
+  grep -qF "$call" src/main.stet || fail "the program has to call $call) too"
+done
+
+# This gives up sooner than a release does, so it fails while a proof is only getting too long.
+stet prove > ../log 2>&1 || fail "$(cat ../log)"
+
+release
+out/main > ../answers
+expect_output < ../answers
