@@ -68,11 +68,7 @@ pub fn strips_of(group: Group) -> List<Run> fails InvalidCommand {
 
   runs = runs_of(group, Metrics { rows: 1, column_gap: 0 })
   strips = runs.map(without_large)
-  prove every at, strip in strips {
-    every size: ButtonSize {
-      strip.has(size) == (size is not :large and runs[at].has(size))
-    }
-  }
+  proof strips_cover_the_commands(strips, runs, group)
 
   var strips_begun = 0
   for done, command in group.commands {
@@ -84,9 +80,8 @@ pub fn strips_of(group: Group) -> List<Run> fails InvalidCommand {
 
     if not command.linked_to_previous { strips_begun += 1 }
     strip = strips[strips_begun - 1]
-    prove strip.has(:medium) == can_take(:medium, group.commands, done)
-    prove strip.has(:small) == can_take(:small, group.commands, done)
-    prove strip.choices.is_empty() == not (strip.has(:medium) or strip.has(:small))
+    prove strips_begun - 1 == run_at(group.commands, done)
+    proof is_empty_if_only_large(strips, group, done)
     if strip.choices.is_empty() {
       fail InvalidCommand { group: group.id, command: command.id, reason: :only_large }
     }
@@ -167,10 +162,12 @@ pub spec fn divide(runs: [Run], commands: [Command]) -> Bool {
 // Each command is in one of the strips, which has the sizes that the group can show it in.
 pub spec fn are_strips_of(strips: [Run], group: Group) -> Bool {
   (every strip in strips { strip.is_sound() and not strip.has(:large) })
-    and every at in 0..group.commands.size {
-      strips.get(run_at(group.commands, at)) is some(strip)
-        and every size: ButtonSize { strip.has(size) == group.can_show(size, at) }
-    }
+    and every at in 0..group.commands.size { is_in_a_strip(strips, group, at) }
+}
+
+spec fn is_in_a_strip(strips: [Run], group: Group, at: Int) -> Bool {
+  strips.get(run_at(group.commands, at)) is some(strip)
+    and every size: ButtonSize { strip.has(size) == group.can_show(size, at) }
 }
 
 spec fn is_covered(runs: [Run], commands: [Command], at: Int) -> Bool {
@@ -202,4 +199,27 @@ proof fn covers_its_commands(run: Run, commands: [Command], start: Int, end: Int
   claim every at in start..end {
     every size: ButtonSize { run.has(size) == can_take(size, commands, at) }
   }
+}
+
+proof fn strips_cover_the_commands(strips: [Run], runs: [Run], group: Group) {
+  require group.starting_rows is not none and divide(runs, group.commands)
+  require strips.size == runs.size and every at, strip in strips {
+    every size: ButtonSize {
+      strip.has(size) == (size is not :large and runs[at].has(size))
+    }
+  }
+
+  claim every at in 0..group.commands.size { is_in_a_strip(strips, group, at) }
+}
+
+proof fn is_empty_if_only_large(strips: [Run], group: Group, at: Int) {
+  require group.starting_rows is not none and is_in_a_strip(strips, group, at)
+
+  spec strip = strips[run_at(group.commands, at)]
+  claim strip.choices.is_empty()
+    == not (can_take(:medium, group.commands, at) or can_take(:small, group.commands, at))
+
+  prove strip.has(:medium) == can_take(:medium, group.commands, at)
+  prove strip.has(:small) == can_take(:small, group.commands, at)
+  prove not strip.has(:large)
 }
