@@ -70,6 +70,10 @@ pub fn Bar.new(groups: [Group], metrics: Metrics = Metrics {}) -> Bar fails Inva
   }
 
   ladders = groups.map(group => Ladder.new(group, metrics))
+  prove ladders.size == groups.size and every at, ladder in ladders {
+    ladder.group == groups[at] and groups[at].is_valid() and ladder.is_sound(metrics)
+  }
+
   has_captions = groups.any(group => group.caption_width is not none)
   height = metrics.rows * metrics.row_height + if has_captions { metrics.caption_height } else { 0 }
   full_width = full_width_of(ladders, metrics)
@@ -152,6 +156,7 @@ pub fn Bar.layout(self, available_width: Int) -> Layout {
     }
 
     groups.push(place(ladder.group, arrangement, x, @height, @metrics))
+    prove groups[at].takes_its_share(ladder.group, room - max_stretch_of(@groups(), at))
     x += arrangement.width
   }
 

@@ -3,6 +3,7 @@ import ./arrangements { Arrangement, Form }
 import ./blocks { Block, Slot, width_of }
 import ./description { ButtonSize, Command, Group, Metrics }
 import ./rows { row_spacing }
+import ./steps { is_packed }
 
 // x and y are from the bar's top left corner.
 pub data Rect { x: Int, y: Int, width: Int, height: Int }
@@ -61,6 +62,8 @@ pub fn place(
         rows_agree(buttons, open.block.slots, buttons.size, left, spacing, metrics)
       }
 
+      proof orders_agree(buttons, open.block, group, left, spacing, metrics)
+      prove every button in buttons { button.bounds.bottom() <= metrics.rows * metrics.row_height }
       :buttons(buttons)
     }
     :folded => {
@@ -301,6 +304,29 @@ proof fn rows_agree(
 
   if count > 0 {
     rows_agree(buttons, slots, count - 1, left, spacing, metrics)
+  }
+}
+
+proof fn orders_agree(
+  buttons: [Button],
+  block: Block,
+  group: Group,
+  left: Int,
+  spacing: Int,
+  metrics: Metrics,
+) {
+  require buttons.size == block.slots.size and buttons.size == group.commands.size
+  require is_packed(block, group, metrics)
+  require every at, button in buttons { button.fills(block.slots[at], left, spacing, metrics) }
+  require spacing >= 0 and if group.starting_rows is none { spacing == 0 }
+  require every count in 0..=buttons.size {
+    span_of(buttons[..count]) == width_of(block.slots[..count])
+  }
+
+  claim if group.starting_rows is none {
+    read_in_columns(buttons) and are_packed_in_columns(buttons, metrics.column_gap)
+  } else {
+    read_in_rows(buttons) and are_packed_in_rows(buttons, group.commands, metrics.column_gap)
   }
 }
 

@@ -56,6 +56,7 @@ pub fn runs_of(group: Group, metrics: Metrics) -> List<Run> fails InvalidCommand
     start = end
   }
 
+  proof each_can_take_a_size(runs, commands)
   runs
 }
 
@@ -198,6 +199,17 @@ proof fn covers_its_commands(run: Run, commands: [Command], start: Int, end: Int
 
   claim every at in start..end {
     every size: ButtonSize { run.has(size) == can_take(size, commands, at) }
+  }
+}
+
+proof fn each_can_take_a_size(runs: [Run], commands: [Command]) {
+  require divide(runs, commands)
+  claim every at in 0..commands.size {
+    can_take(:large, commands, at)
+      or can_take(:medium, commands, at)
+      or can_take(:small, commands, at)
+  } by {
+    prove can_take(runs[run_at(commands, at)].choices[0].size, commands, at)
   }
 }
 

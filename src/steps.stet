@@ -72,6 +72,7 @@ pub fn row_steps(
 
     block = wrapped(group, shown, rows, metrics)
     if block.width >= last_width(steps) { continue }
+    prove block.is_no_larger_than(steps[steps.size - 1].block)
     steps.push(Step { block, turn: shrinking_turn(least_importance, :medium) })
   }
 
@@ -90,7 +91,10 @@ pub fn row_steps(
     least[permit.run] = small
     due.push(permit.run)
     if not fit_within(last_width(steps) - 1, least, metrics.rows, metrics.column_gap) { continue }
+    spec before = shown
     shown = keep_labels(shown, least, due, metrics.rows, metrics.column_gap)
+    prove are_chosen_from(shown, strips)
+    prove every at, choice in shown { choice.size.rank <= before[at].size.rank }
     steps.push(Step { block: wrapped(group, shown, metrics.rows, metrics), turn: permit.turn })
   }
 
