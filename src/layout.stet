@@ -55,6 +55,7 @@ pub fn place(
       prove every count in 0..=buttons.size {
         span_of(buttons[..count]) == width_of(open.block.slots[..count])
       } by {
+        // Every button is the same distance from its slot.
         spans_agree(buttons, open.block.slots, count, left, spacing, metrics)
       }
 
@@ -97,6 +98,8 @@ fn buttons_of(
   var buttons = List<Button>()
   for at, slot in block.slots {
     prove 0 <= slot.row <= 2
+
+    // There are at most three rows, so y can't overflow.
     prove 0 <= slot.row * (metrics.row_height + spacing) <= 4 * metrics.row_height by {
       cases slot.row
     }

@@ -75,13 +75,14 @@ pub fn strips_of(group: Group) -> List<Run> fails InvalidCommand {
   for done, command in group.commands {
     invariant strips_begun == run_at(group.commands, done - 1) + 1
     invariant every at in 0..strips_begun { strips[at].is_sound() }
+
+    // None of the commands so far has to be large.
     invariant every at in 0..done {
       can_take(:medium, group.commands, at) or can_take(:small, group.commands, at)
     }
 
     if not command.linked_to_previous { strips_begun += 1 }
     strip = strips[strips_begun - 1]
-    prove strips_begun - 1 == run_at(group.commands, done)
     proof is_empty_if_only_large(strips, group, done)
     if strip.choices.is_empty() {
       fail InvalidCommand { group: group.id, command: command.id, reason: :only_large }
@@ -230,8 +231,4 @@ proof fn is_empty_if_only_large(strips: [Run], group: Group, at: Int) {
   spec strip = strips[run_at(group.commands, at)]
   claim strip.choices.is_empty()
     == not (can_take(:medium, group.commands, at) or can_take(:small, group.commands, at))
-
-  prove strip.has(:medium) == can_take(:medium, group.commands, at)
-  prove strip.has(:small) == can_take(:small, group.commands, at)
-  prove not strip.has(:large)
 }

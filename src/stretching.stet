@@ -112,6 +112,8 @@ proof fn stays_in_columns(after: Block, before: Block, group: Group, spare: Int,
     every earlier in 0..at { precedes(slots[earlier], slot.x, slot.row, metrics) }
   } by {
     max_stretch_grows(group, earlier + 1, at)
+
+    // No button that shares a column stretches, so its slots stay in line.
     column_moves_as_one(slots, before, group, spare, metrics, earlier, at)
   }
 }
