@@ -25,6 +25,11 @@ new_program() {
   stet add "$package" local/ribbon > ../log 2>&1 || fail "$(cat ../log)"
 }
 
+expect_no_warning() {
+  stet check > ../log 2>&1 || fail "$(cat ../log)"
+  if grep -q ': warning: ' ../log; then fail "$(cat ../log)"; fi
+}
+
 release() {
   stet release > ../log 2>&1 || fail "$(cat ../log)"
 }
