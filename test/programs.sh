@@ -25,12 +25,10 @@ new_program() {
   stet add "$package" local/ribbon > ../log 2>&1 || fail "$(cat ../log)"
 }
 
-expect_no_warning() {
+# The program must check without a warning, and then release at the first try.
+release() {
   stet check > ../log 2>&1 || fail "$(cat ../log)"
   if grep -q ': warning: ' ../log; then fail "$(cat ../log)"; fi
-}
-
-release() {
   stet release > ../log 2>&1 || fail "$(cat ../log)"
 }
 

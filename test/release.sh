@@ -16,7 +16,6 @@ END
 new_program first_example <<END
 $(readme_block stet 1)
 END
-expect_no_warning
 release
 expect_output <<'END'
 120: caption at Rect { x: 29, y: 72, width: 60, height: 18 }
