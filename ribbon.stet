@@ -59,8 +59,21 @@ pub type Bar {
 
 // Works out every reduction. This takes time and memory that grow with the square of a group's
 // size, or at worst time that grows with its cube. It takes at most a billion groups and commands
-// in all, so that no width can overflow.
+// in all, so that no width can overflow, and panics beyond that.
 pub fn Bar.new(groups: [Group], metrics: Metrics = Metrics {}) -> Bar fails InvalidCommand {
+  claim never panics except [Bar.new]  // That only allows it to break the `require` of `bar_of`.
+  claim terminates
+  claim succeeds == every group in groups { group.is_valid() }
+  claim if succeeds {
+    result.groups() == groups and result.given_metrics() == metrics
+  }
+
+  // allow(slow-guard): counting takes one step for each group, which is far less than the rest.
+  bar_of(groups, metrics)
+}
+
+// This is apart from `Bar.new`, where its `require` would give every caller a slow-guard warning.
+fn bar_of(groups: [Group], metrics: Metrics) -> Bar fails InvalidCommand {
   require groups.sum(group => group.commands.size + 1) <= description.max_items
   claim never panics
   claim terminates
