@@ -8,9 +8,28 @@ new_program every_call <<'END'
 import local/ribbon { Bar, Command, Group, Layout, Metrics, PositiveLength }
 import random
 
+fn bar_of(groups: [Group], metrics: Metrics) -> Bar {
+  require groups.sum(group => group.commands.size + 1) <= 1_000_000_000
+  claim never panics
+  claim terminates
+  claim succeeds == every group in groups { group.is_valid() }
+  claim if succeeds { result.groups() == groups and result.given_metrics() == metrics }
+
+  Bar.new(groups, metrics)
+}
+
 fn fitted(bar: Bar, width: Int) -> Layout {
+  claim never panics
   claim result.width <= max(width, bar.min_width())
   claim result.groups.size == bar.groups().size
+  claim every at, placed in result.groups {
+    placed.shows(bar.groups()[at])
+      and placed.is_tidy(bar.groups()[at], bar.given_metrics())
+      and placed.has_no_slack(bar.groups()[at], bar.given_metrics())
+      and (if width >= bar.full_width { placed.is_full(bar.groups()[at]) })
+      and (if width <= bar.full_width { placed.takes_its_share(bar.groups()[at], 0) })
+      and if width <= bar.min_width() { placed.shown_width() <= bar.groups()[at].menu_width }
+  }
 
   bar.layout(width)
 }
@@ -57,7 +76,7 @@ fn main() {
   var rng = random.new(1)
   for _ in 0..500 {
     groups = List.filled_by(rng.below(4), _ => draw_group(edit rng))
-    bar = Bar.new(groups, Metrics { rows: 1 + rng.below(3) }) catch refusal {
+    bar = bar_of(groups, Metrics { rows: 1 + rng.below(3) }) catch refusal {
       Console.print("{refusal}")
       continue
     }
