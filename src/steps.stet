@@ -59,6 +59,8 @@ pub fn row_steps(
   claim never panics
   claim are_steps_of(result, group, metrics)
 
+  // The package's own proof doesn't need this, but that of a program that imports it does.
+  prove every strip in strips { strip.choices.size > 0 }
   var shown = strips.map(strip => strip.choices[0])
   first_rows = min(starting_rows, metrics.rows)
   largest = wrapped(group, shown, first_rows, metrics)

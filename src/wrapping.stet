@@ -48,6 +48,8 @@ pub fn keep_labels(
 }
 
 fn least_width(strips: [Choice], rows: RowCount, gap: Length) -> Int {
+  proved require have_widths(strips)
+
   var low = 0, high = Int.max_value()
   while low < high {
     decreases high - low
@@ -60,6 +62,8 @@ fn least_width(strips: [Choice], rows: RowCount, gap: Length) -> Int {
 }
 
 pub fn fit_within(limit: Int, strips: [Choice], rows: RowCount, gap: Length) -> Bool {
+  proved require have_widths(strips)
+
   var end = 0
   for _ in 0..rows { end = row_end(strips, end, limit, gap) }
   end == strips.size
@@ -67,6 +71,9 @@ pub fn fit_within(limit: Int, strips: [Choice], rows: RowCount, gap: Length) -> 
 
 // Returns the position of the first strip that a row from `start` has no room for.
 fn row_end(strips: [Choice], start: Int, limit: Int, gap: Length) -> Int {
+  proved require have_widths(strips) and start >= 0
+  claim result >= 0
+
   var room = limit
   for at in start..strips.size {
     if strips[at].width > room { return at }
