@@ -100,9 +100,7 @@ fn buttons_of(
     prove 0 <= slot.row <= 2
 
     // There are at most three rows, so y can't overflow.
-    prove 0 <= slot.row * (metrics.row_height + spacing) <= 4 * metrics.row_height by {
-      cases slot.row
-    }
+    prove 0 <= slot.row * (metrics.row_height + spacing) <= 4 * metrics.row_height
 
     bounds = Rect {
       x: left + slot.x,
