@@ -19,6 +19,8 @@ These are for groups in columns and row groups alike, unless they name one kind.
     left to right and top to bottom gives the commands in their original order.
 11. Stretching never makes the bar overflow, and never costs any command its size or any group its
     caption.
+12. A program that adds the package as README.md says checks without a warning from it, and can be
+    released at the first try. The release gives the same answers as running it does.
 
 ## Other rules that a user would notice
 ### Every group

@@ -49,6 +49,10 @@ fn main() {
 }
 ```
 
+Your program's first `stet release` proves the package's claims that it relies on, which takes about 15 s.
+Your own claims can build on them, including `claim never panics`. But a module that says `must not panic`
+can't call `Bar.new` or `layout`.
+
 A **Command** has a width for each size that it can take. `large` is as tall as all the rows,
 `medium` is one row with a label, and `small` is one row with just an icon. Lengths are whole numbers
 in any unit. **Metrics** sets the number of rows (1 to 3), their height, and the gaps and padding.
@@ -187,3 +191,7 @@ rewrapped its buttons, kept every label, and only folded its groups. That choice
 - That in columns, linked commands share a column if one can hold them.
 - That a reduction's `change` is the right kind, and that a refusal names a command that's at fault.
 - That buttons and captions are centered, and the exact heights of the bar, a caption and a menu button.
+- That a separate program that adds the package checks without a warning, can be released, and then gives
+  the same answers as `stet run`. test/release.sh tries this page's examples and the demo, and
+  test/every_call.sh tries a program that makes every call and has claims of its own. A proof can pass here
+  and fail there, so run `stet test --scripts` after you change or prune one.
