@@ -1,7 +1,9 @@
-fn strips_of(widths: [Int]) -> List<Choice> { widths.map(width => Choice { size: :small, width }) }
+fn small_choices(widths: [Int]) -> List<Choice> {
+  widths.map(width => Choice { size: :small, width })
+}
 
 fn breaks(widths: [Int], rows: RowCount, gap: Length = 0) -> List<Int> {
-  narrowest_breaks(strips_of(widths), rows, gap)
+  narrowest_breaks(small_choices(widths), rows, gap)
 }
 
 expect breaks([], 3) == []

@@ -1,33 +1,12 @@
 // Worked examples of row groups.
-import ribbon { Bar, Command, Group, InvalidCommand, Length, Metrics, PositiveLength, RowCount }
+import ribbon { Bar, Command, Group, InvalidCommand, Length, Metrics, PositiveLength }
+import ./helpers { in_columns, in_rows, places, sequence, sizes }
 
 fn icon(id: Str, linked_to_previous: Bool = false) -> Command {
   Command { id, small: 24, linked_to_previous }
 }
 
 fn icons(count: Size) -> List<Command> { List.filled_by(count, at => icon("{at}")) }
-
-fn in_rows(starting_rows: RowCount, take commands: List<Command>) -> Group {
-  Group { id: "rows", commands, menu_width: 40, starting_rows }
-}
-
-// Lists the full width, and then each reduction.
-fn sequence(bar: Bar) -> Text {
-  steps = bar.reductions.map(step => ", {step.change.name} {step.group} to {step.width}")
-  "{bar.full_width}{steps.join("")}"
-}
-
-// Lists the (x, y) of each button in the first group.
-fn places(bar: Bar, width: Int) -> List<(Int, Int)> {
-  :buttons(buttons) = bar.layout(width).groups[0].content else panic("the group is folded")
-  buttons.map(button => (button.bounds.x, button.bounds.y))
-}
-
-// Writes a letter for the size of each button in the first group.
-fn sizes(bar: Bar, width: Int) -> Text {
-  :buttons(buttons) = bar.layout(width).groups[0].content else panic("the group is folded")
-  buttons.map(button => button.size.name.first_bytes(1)).join("")
-}
 
 test "linked icons touch, and stay on one row until the group folds" {
   bar = Bar.new([in_rows(1, [icon("a"), icon("b", true), icon("c", true), icon("d", true)])])
@@ -121,10 +100,6 @@ test "a group takes one more row at a time" {
 
 fn labeled(medium: PositiveLength, importance: Int = 0) -> Command {
   Command { id: "labeled", medium, small: 24, importance }
-}
-
-fn in_columns(take commands: List<Command>) -> Group {
-  Group { id: "columns", commands, menu_width: 40 }
 }
 
 test "a rewrap has the turn of restacking a button as important as the least important strip" {

@@ -1,26 +1,17 @@
 // Worked examples of stretching, and a comparison with the model.
-import ribbon { Bar, Button, Command, Group, Length, Metrics, PositiveLength, Rect, RowCount }
+import ribbon { Bar, Command, Group, Length, Metrics, PositiveLength, Rect, RowCount }
 import ../src/samples { GroupSample, group_of }
+import ./helpers { buttons_at, in_columns }
 import ./model { with_room_handed_out }
 
 fn stretchy(id: Str, large: PositiveLength, widest: Length) -> Command {
   Command { id, large, widest }
 }
 
-fn in_columns(take commands: List<Command>) -> Group {
-  Group { id: "columns", commands, menu_width: 40 }
-}
-
 const gallery = Command { id: "Gallery", large: 200, medium: 90, widest: 320, importance: 1 }
 const find = Command { id: "Find", medium: 60, small: 24 }
 
 fn home_tab(first: Command = gallery) -> Bar { Bar.new([in_columns([first]), in_columns([find])]) }
-
-fn buttons_at(bar: Bar, width: Int) -> List<Button> {
-  bar.layout(width).groups.flat_map(group => {
-    if group.content is :buttons(buttons) { buttons } else { [] }
-  })
-}
 
 // Lists each button's width and x, and then the layout's width.
 fn spans(bar: Bar, width: Int) -> Text {
