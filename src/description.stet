@@ -1,5 +1,6 @@
 // What the caller says about a toolbar. The package draws and measures nothing, so every length is
 // the caller's, in any one unit, such as pixels or terminal cells.
+part shares
 
 // A length fits in 32 bits, as a screen coordinate does.
 pub type Length = Int where 0 <= it <= 0x7fff_ffff
@@ -67,6 +68,39 @@ pub fn Group.is_in_rows(self) -> Bool { @starting_rows is not none }
 
 pub fn Group.has_a_widest(self) -> Bool { @commands.any(command => command.widest is not none) }
 
+pub data Metrics {
+  rows: RowCount = 3,
+  row_height: PositiveLength = 24,
+  caption_height: Length = 18,
+  column_gap: Length = 2,
+  group_gap: Length = 1,
+
+  // The space inside a group's left edge, and again inside its right edge.
+  group_padding: Length = 4,
+}
+
+pub fn Metrics.rows_taken(self, size: ButtonSize) -> RowCount {
+  if size is :large { @rows } else { 1 }
+}
+
+// Why a description was refused, with the ids of the group and the command that are at fault.
+pub data InvalidCommand { group: Text, command: Text, reason: Reason }
+
+pub table Reason  | explanation: Str {
+  no_size         | "has no size"
+  no_shared_size  | "has no size in common with the commands that it's linked to"
+  nothing_to_link | "is linked to the previous command, but is the first in its group"
+  only_large      | "can only be large, but is in a group that runs in rows"
+}
+
+InvalidCommand is Shown {
+  fn text(self) -> Text {
+    "command \"{@command}\" in group \"{@group}\" {@reason.explanation}"
+  }
+}
+
+// The rest is for claims. It says which groups are valid, and what buttons their commands can have.
+
 // Its commands are valid, and in a row group none of them has to be large.
 pub spec fn Group.is_valid(self) -> Bool {
   are_valid(@commands)
@@ -90,43 +124,6 @@ pub spec fn are_valid(commands: [Command]) -> Bool {
 // The command at this position can take the size, and its kind of group has buttons of that size.
 pub spec fn Group.can_show(self, size: ButtonSize, at: Int) -> Bool {
   can_take(size, @commands, at) and if size is :large { @starting_rows is none }
-}
-
-// How much the command at this position can stretch, in a bar that has given nothing up.
-pub spec fn Group.max_stretch_at(self, at: Int) -> Int {
-  command = @commands.get(at) else return 0
-  large = command.large else return 0
-  widest = command.widest else return 0
-  if @can_show(:large, at) and widest > large { widest - large } else { 0 }
-}
-
-// How much the first few commands can stretch in all.
-pub spec fn Group.max_stretch_before(self, count: Int) -> Int {
-  claim result >= 0
-  claim if every command in @commands { command.widest is none } { result == 0 }
-
-  if count <= 0 { 0 } else { @max_stretch_before(count - 1) + @max_stretch_at(count - 1) }
-}
-
-pub spec fn Group.max_stretch(self) -> Int { @max_stretch_before(@commands.size) }
-
-// What the command at this position takes of the spare room, after those to its left.
-pub spec fn Group.share_at(self, at: Int, spare: Int) -> Int {
-  min(max(spare - @max_stretch_before(at), 0), @max_stretch_at(at))
-}
-
-// What it takes of the spare room in all.
-pub spec fn Group.share(self, spare: Int) -> Int { min(max(spare, 0), @max_stretch()) }
-
-// How much the first few groups can stretch in all.
-pub spec fn max_stretch_of(groups: [Group], count: Int) -> Int {
-  claim result >= 0
-
-  if 0 < count <= groups.size {
-    max_stretch_of(groups, count - 1) + groups[count - 1].max_stretch()
-  } else {
-    0
-  }
 }
 
 // The command at this position has the size, and so does every command that it's linked with.
@@ -156,36 +153,5 @@ pub spec fn Command.allows(self, size: ButtonSize, width: Int) -> Bool {
     :large => @large is some(large) and large <= width <= max(large, @widest else 0)
     :medium => @medium is some(medium) and width == medium
     :small => @small is some(small) and width == small
-  }
-}
-
-pub data Metrics {
-  rows: RowCount = 3,
-  row_height: PositiveLength = 24,
-  caption_height: Length = 18,
-  column_gap: Length = 2,
-  group_gap: Length = 1,
-
-  // The space inside a group's left edge, and again inside its right edge.
-  group_padding: Length = 4,
-}
-
-pub fn Metrics.rows_taken(self, size: ButtonSize) -> RowCount {
-  if size is :large { @rows } else { 1 }
-}
-
-// Why a description was refused, with the ids of the group and the command that are at fault.
-pub data InvalidCommand { group: Text, command: Text, reason: Reason }
-
-pub table Reason  | explanation: Str {
-  no_size         | "has no size"
-  no_shared_size  | "has no size in common with the commands that it's linked to"
-  nothing_to_link | "is linked to the previous command, but is the first in its group"
-  only_large      | "can only be large, but is in a group that runs in rows"
-}
-
-InvalidCommand is Shown {
-  fn text(self) -> Text {
-    "command \"{@command}\" in group \"{@group}\" {@reason.explanation}"
   }
 }
