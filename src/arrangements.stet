@@ -1,9 +1,9 @@
 // Works out the useful arrangements of one group, from its widest to its narrowest. They're the
 // steps that its buttons take, the loss of its caption, and its fold.
-import ./blocks { Block }
+import ./blocks { Block, gives_nothing_up, is_block_of, is_packed }
 import ./description { Group, InvalidCommand, Metrics, max_items }
 import ./runs { runs_of, strips_of }
-import ./steps { column_steps, gives_nothing_up, is_block_of, is_packed, row_steps }
+import ./steps { column_steps, row_steps }
 import ./turns { Turn, caption_stage, folding_stage }
 
 pub data Open { block: Block, has_caption: Bool }

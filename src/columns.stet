@@ -1,5 +1,5 @@
 // Turns the picks for a group's runs into a place for each of its buttons.
-import ./blocks { Block, Slot, width_of }
+import ./blocks { Block, Slot, is_just_above, is_packed_in_columns, precedes_in_columns }
 import ./description { Command, Metrics, max_items, max_step }
 import ./runs { run_at }
 import ./stacking { Pick }
@@ -13,7 +13,7 @@ pub fn columns_of(commands: [Command], picks: [Pick], metrics: Metrics) -> Block
 
   claim never panics
   claim result.width <= commands.size * max_step
-  claim result.suits(commands) and is_in_columns(result, metrics)
+  claim result.suits(commands) and is_packed_in_columns(result, metrics)
   claim every at, slot in result.slots {
     picks.get(run_at(commands, at)) is some(pick) and slot.size == pick.size
   }
@@ -30,7 +30,7 @@ pub fn columns_of(commands: [Command], picks: [Pick], metrics: Metrics) -> Block
 
     // (x, row) is the place under the last slot, and nothing so far is in its way.
     invariant every slot in slots {
-      slot.is_within(width, metrics) and precedes(slot, x, row, metrics)
+      slot.is_within(width, metrics) and precedes_in_columns(slot, x, row, metrics)
     }
 
     invariant if done == 0 {
@@ -55,37 +55,4 @@ pub fn columns_of(commands: [Command], picks: [Pick], metrics: Metrics) -> Block
   }
 
   Block { slots, width }
-}
-
-// The slots are within the block's width and rows, and in reading order with no overlap. There's no
-// slack between them, or beside them.
-pub spec fn is_in_columns(block: Block, metrics: Metrics) -> Bool {
-  slots = block.slots
-  block.width >= 0
-    and (every slot in slots { slot.is_within(block.width, metrics) })
-    and (every at, slot in slots {
-      every earlier in 0..at { precedes(slots[earlier], slot.x, slot.row, metrics) }
-    })
-    and block.width == width_of(slots)
-    and are_packed(slots, metrics)
-}
-
-// Each slot is right under the one before it, or heads a column that's one gap from the last.
-spec fn are_packed(slots: [Slot], metrics: Metrics) -> Bool {
-  every at, slot in slots {
-    if at == 0 {
-      slot.x == 0 and slot.row == 0
-    } else {
-      is_just_above(slots[at - 1], slot.x, slot.row, metrics)
-        or (slot.row == 0 and slot.x == width_of(slots[..at]) + metrics.column_gap)
-    }
-  }
-}
-
-spec fn is_just_above(slot: Slot, x: Int, row: Int, metrics: Metrics) -> Bool {
-  slot.x == x and slot.row + metrics.rows_taken(slot.size) == row
-}
-
-pub spec fn precedes(slot: Slot, x: Int, row: Int, metrics: Metrics) -> Bool {
-  slot.x + slot.width <= x or (slot.x == x and slot.row + metrics.rows_taken(slot.size) <= row)
 }

@@ -1,9 +1,8 @@
 // What the caller draws: a rectangle for each part of the bar, and the contents of each menu.
 import ./arrangements { Arrangement, Form }
-import ./blocks { Block, Slot, width_of }
+import ./blocks { Block, Slot, is_packed, width_of }
 import ./description { ButtonSize, Command, Group, Metrics }
 import ./rows { row_spacing }
-import ./steps { is_packed }
 
 // x and y are from the bar's top left corner.
 pub data Rect { x: Int, y: Int, width: Int, height: Int }

@@ -1,5 +1,7 @@
 // Turns the choices for a row group's strips into a place for each of its buttons.
-import ./blocks { Block, Slot, width_of }
+import ./blocks {
+  Block, Slot, have_no_slack_in_rows, is_packed_in_rows, precedes_in_rows, width_of,
+}
 import ./description { Command, Metrics, max_items, max_step }
 import ./runs { Choice, run_at }
 
@@ -15,7 +17,7 @@ pub fn rows_of(commands: [Command], strips: [Choice], breaks: [Int], metrics: Me
 
   claim never panics
   claim result.width <= commands.size * max_step
-  claim result.suits(commands) and is_in_rows(result, commands, metrics)
+  claim result.suits(commands) and is_packed_in_rows(result, commands, metrics)
   claim every at, slot in result.slots {
     slot.row <= breaks.size
       and strips.get(run_at(commands, at)) is some(strip)
@@ -28,10 +30,13 @@ pub fn rows_of(commands: [Command], strips: [Choice], breaks: [Int], metrics: Me
     invariant 0 <= x <= width <= done * max_step and 0 <= row <= breaks.size
 
     // There's no slack among the slots so far, or beside them.
-    invariant width == width_of(slots) and are_packed(slots, commands, metrics)
+    invariant width == width_of(slots) and have_no_slack_in_rows(slots, commands, metrics)
 
     // (x, row) is the place just after the last slot, and nothing so far is in its way.
-    invariant every slot in slots { slot.is_within(width, metrics) and precedes(slot, x, row) }
+    invariant every slot in slots {
+      slot.is_within(width, metrics) and precedes_in_rows(slot, x, row)
+    }
+
     invariant if slots.last() is some(last) {
       x == last.x + last.width and row == last.row
     } else {
@@ -63,42 +68,4 @@ pub fn rows_of(commands: [Command], strips: [Choice], breaks: [Int], metrics: Me
 pub fn row_spacing(block: Block, metrics: Metrics) -> Int {
   used = (block.slots.last()?.row else return 0) + 1
   (metrics.rows - used) * metrics.row_height / (used + 1)
-}
-
-// The slots are within the block's width and rows, and in reading order with no overlap. None is
-// large, and there's no slack between them, or beside them.
-pub spec fn is_in_rows(block: Block, commands: [Command], metrics: Metrics) -> Bool {
-  slots = block.slots
-  block.width >= 0
-    and (every slot in slots {
-      slot.is_within(block.width, metrics) and slot.size is not :large
-    })
-    and (every at, slot in slots {
-      every earlier in 0..at { precedes(slots[earlier], slot.x, slot.row) }
-    })
-    and block.width == width_of(slots)
-    and are_packed(slots, commands, metrics)
-}
-
-// A linked command touches the one before it. Any other is one gap further on, or starts the next
-// row.
-spec fn are_packed(slots: [Slot], commands: [Command], metrics: Metrics) -> Bool {
-  slots.size <= commands.size and every at, slot in slots {
-    if at == 0 {
-      slot.x == 0 and slot.row == 0
-    } else if commands[at].linked_to_previous {
-      is_beside(slots[at - 1], slot, 0)
-    } else {
-      is_beside(slots[at - 1], slot, metrics.column_gap)
-        or (slot.x == 0 and slot.row == slots[at - 1].row + 1)
-    }
-  }
-}
-
-spec fn is_beside(left: Slot, right: Slot, gap: Int) -> Bool {
-  right.row == left.row and right.x == left.x + left.width + gap
-}
-
-spec fn precedes(slot: Slot, x: Int, row: Int) -> Bool {
-  slot.row < row or (slot.row == row and slot.x + slot.width <= x)
 }

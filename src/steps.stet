@@ -2,10 +2,10 @@
 //
 // The runs are permitted to shrink, one size at a time and the least important first. A run
 // doesn't shrink until that saves width, which may have to wait until its neighbors may too.
-import ./blocks { Block }
-import ./columns { columns_of, is_in_columns }
-import ./description { ButtonSize, Group, Metrics, RowCount, max_items, max_step }
-import ./rows { is_in_rows, rows_of }
+import ./blocks { Block, gives_nothing_up, is_block_of }
+import ./columns { columns_of }
+import ./description { ButtonSize, Group, Metrics, RowCount, max_items }
+import ./rows { rows_of }
 import ./runs { Choice, Run, are_strips_of, divide, run_at }
 import ./stacking { SizeRange, can_be_stacked, narrowest }
 import ./turns { Turn, opening_stage, shrinking_stage, shrinking_turn }
@@ -161,29 +161,6 @@ pub spec fn are_steps_of(steps: [Step], group: Group, metrics: Metrics) -> Bool 
     and gives_nothing_up(steps[0].block, group)
     and (every step in steps { is_block_of(step.block, group, metrics) })
     and every at in 1..steps.size { steps[at].block.is_no_larger_than(steps[at - 1].block) }
-}
-
-pub spec fn is_block_of(block: Block, group: Group, metrics: Metrics) -> Bool {
-  block.width <= group.commands.size * max_step
-    and block.suits(group.commands)
-    and is_packed(block, group, metrics)
-}
-
-pub spec fn is_packed(block: Block, group: Group, metrics: Metrics) -> Bool {
-  if group.starting_rows is none {
-    is_in_columns(block, metrics)
-  } else {
-    is_in_rows(block, group.commands, metrics)
-  }
-}
-
-// Each command is at the largest size that it can be shown in, and a row group has no extra row.
-pub spec fn gives_nothing_up(block: Block, group: Group) -> Bool {
-  every at, slot in block.slots {
-    (if group.starting_rows is some(rows) { slot.row < rows }) and every size: ButtonSize {
-      if group.can_show(size, at) { size.rank <= slot.size.rank }
-    }
-  }
 }
 
 spec fn has_sizes_of(block: Block, strips: [Choice], group: Group) -> Bool {

@@ -1,9 +1,10 @@
 // Widens a group's large buttons into the room that the bar has to spare.
 import ./arrangements { Arrangement, Form, Open }
-import ./blocks { Block, Slot, width_of }
-import ./columns { is_in_columns, precedes }
+import ./blocks {
+  Block, Slot, gives_nothing_up, is_block_of, is_packed, is_packed_in_columns, precedes_in_columns,
+  width_of,
+}
 import ./description { Command, Group, Metrics }
-import ./steps { gives_nothing_up, is_block_of, is_packed }
 
 // What the buttons take comes out of `spare`, even if a wider caption keeps the group from growing.
 pub fn stretch(
@@ -88,7 +89,7 @@ spec fn stretches_columns(
 ) -> Bool {
   spare >= 0
     and slots.size == before.slots.size
-    and is_in_columns(before, metrics)
+    and is_packed_in_columns(before, metrics)
     and is_stretch_of(slots, before.slots, group, spare)
     and every at, slot in before.slots { slot.size is :large or group.max_stretch_at(at) == 0 }
 }
@@ -96,7 +97,7 @@ spec fn stretches_columns(
 proof fn stays_in_columns(after: Block, before: Block, group: Group, spare: Int, metrics: Metrics) {
   require stretches_columns(after.slots, before, group, spare, metrics)
   require after.width == before.width + min(spare, group.max_stretch_before(after.slots.size))
-  claim is_in_columns(after, metrics)
+  claim is_packed_in_columns(after, metrics)
 
   spec slots = after.slots
   prove every count in 0..=slots.size {
@@ -109,7 +110,9 @@ proof fn stays_in_columns(after: Block, before: Block, group: Group, spare: Int,
   }
 
   prove every at, slot in slots {
-    every earlier in 0..at { precedes(slots[earlier], slot.x, slot.row, metrics) }
+    every earlier in 0..at {
+      precedes_in_columns(slots[earlier], slot.x, slot.row, metrics)
+    }
   } by {
     max_stretch_grows(group, earlier + 1, at)
 
