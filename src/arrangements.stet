@@ -1,6 +1,6 @@
 // Works out the useful arrangements of one group, from its widest to its narrowest. They're the
 // steps that its buttons take, the loss of its caption, and its fold.
-import ./blocks { Block, gives_nothing_up, is_block_of, is_packed }
+import ./blocks { Block, gives_nothing_up }
 import ./description { Group, InvalidCommand, Metrics, max_items }
 import ./runs { runs_of, strips_of }
 import ./steps { column_steps, row_steps }
@@ -126,8 +126,11 @@ pub spec fn Ladder.narrows(self) -> Bool {
 }
 
 // Each arrangement is narrower than those before it, with no larger command and no new caption.
+// None has stretched, since that's only done to lay the bar out.
 spec fn is_ladder(arrangements: [Arrangement], group: Group, metrics: Metrics) -> Bool {
-  (every arrangement in arrangements { arrangement.is_sound(group, metrics) })
+  (every arrangement in arrangements {
+    arrangement.is_sound(group, metrics) and arrangement.form.is_unstretched(group)
+  })
     and every at, later in arrangements {
       every earlier in 0..at {
         later.width < arrangements[earlier].width
@@ -147,7 +150,9 @@ spec fn ends_narrow(arrangements: [Arrangement], group: Group, metrics: Metrics)
 }
 
 spec fn may_follow(found: [Arrangement], form: Form, group: Group, metrics: Metrics) -> Bool {
-  form.is_sound(group, metrics) and every earlier in found { form.is_no_larger_than(earlier.form) }
+  form.is_sound(group, metrics)
+    and form.is_unstretched(group)
+    and every earlier in found { form.is_no_larger_than(earlier.form) }
 }
 
 // What the arrangement shows exactly fills the room between its paddings.
@@ -159,26 +164,20 @@ pub spec fn Arrangement.is_sound(self, group: Group, metrics: Metrics) -> Bool {
   }
 }
 
-// Like `is_sound`, but large buttons may have stretched.
-pub spec fn Arrangement.can_be_placed(self, group: Group, metrics: Metrics) -> Bool {
-  room = @width - 2 * metrics.group_padding
-  :open(open) = @form else return room == group.menu_width
-  room == max(open.block.width, shown_caption_width(open, group))
-    and (if open.has_caption { group.caption_width is not none })
-    and open.block.can_show(group.commands)
-    and is_packed(open.block, group, metrics)
+spec fn Form.is_sound(self, group: Group, metrics: Metrics) -> Bool {
+  :open(open) = self else return true
+  (if open.has_caption { group.caption_width is not none }) and open.block.is_sound(group, metrics)
+}
+
+pub spec fn Form.is_unstretched(self, group: Group) -> Bool {
+  :open(open) = self else return true
+  open.block.is_unstretched(group.commands)
 }
 
 // Its width once its buttons have stretched by this much.
 pub spec fn Arrangement.width_with(self, taken: Int, metrics: Metrics) -> Int {
   :open(open) = @form else return @width
   max(@width, open.block.width + taken + 2 * metrics.group_padding)
-}
-
-spec fn Form.is_sound(self, group: Group, metrics: Metrics) -> Bool {
-  :open(open) = self else return true
-  (if open.has_caption { group.caption_width is not none })
-    and is_block_of(open.block, group, metrics)
 }
 
 pub spec fn Form.is_no_larger_than(self, other: Form) -> Bool {

@@ -9,35 +9,31 @@ pub data Block { slots: List<Slot>, width: Int }
 
 pub fn Block.sizes(self) -> List<ButtonSize> { @slots.map(slot => slot.size) }
 
-// Each command has a slot in one of its own sizes, and linked commands have the same size.
-pub spec fn Block.suits(self, commands: [Command]) -> Bool {
-  @slots.size == commands.size
-    and (every at, slot in @slots { commands[at].width_at(slot.size) == slot.width })
-    and @keeps_links(commands)
+// This holds of every block of the group, whether or not its large slots have stretched.
+pub spec fn Block.is_sound(self, group: Group, metrics: Metrics) -> Bool {
+  @shows(group.commands) and is_packed(self, group, metrics)
 }
 
-// Like `suits`, but large slots may have stretched.
-pub spec fn Block.can_show(self, commands: [Command]) -> Bool {
+// Each command has a slot in one of its own sizes, at a width that it allows, and linked commands
+// have the same size.
+pub spec fn Block.shows(self, commands: [Command]) -> Bool {
   @slots.size == commands.size
     and (every at, slot in @slots { commands[at].allows(slot.size, slot.width) })
-    and @keeps_links(commands)
+    and every at in 1..commands.size {
+      if commands[at].linked_to_previous { @slots[at].size == @slots[at - 1].size }
+    }
 }
 
-spec fn Block.keeps_links(self, commands: [Command]) -> Bool {
-  @slots.size == commands.size and every at in 1..commands.size {
-    if commands[at].linked_to_previous { @slots[at].size == @slots[at - 1].size }
-  }
+// Each slot has just the width that was given, which leaves the block too narrow to overflow a bar.
+pub spec fn Block.is_unstretched(self, commands: [Command]) -> Bool {
+  @slots.size == commands.size
+    and (every at, slot in @slots { commands[at].width_at(slot.size) == slot.width })
+    and @width <= commands.size * max_step
 }
 
 pub spec fn Block.is_no_larger_than(self, other: Block) -> Bool {
   @slots.size == other.slots.size
     and every at, slot in @slots { slot.size.rank <= other.slots[at].size.rank }
-}
-
-pub spec fn is_block_of(block: Block, group: Group, metrics: Metrics) -> Bool {
-  block.width <= group.commands.size * max_step
-    and block.suits(group.commands)
-    and is_packed(block, group, metrics)
 }
 
 // Each command is at the largest size that it can be shown in, and a row group has no extra row.

@@ -12,8 +12,8 @@ pub fn columns_of(commands: [Command], picks: [Pick], metrics: Metrics) -> Block
   }
 
   claim never panics
-  claim result.width <= commands.size * max_step
-  claim result.suits(commands) and is_packed_in_columns(result, metrics)
+  claim result.shows(commands) and result.is_unstretched(commands)
+  claim is_packed_in_columns(result, metrics)
   claim every at, slot in result.slots {
     picks.get(run_at(commands, at)) is some(pick) and slot.size == pick.size
   }

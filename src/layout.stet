@@ -33,7 +33,7 @@ pub fn place(
   height: Int,
   metrics: Metrics,
 ) -> PlacedGroup {
-  proved require arrangement.can_be_placed(group, metrics)
+  proved require arrangement.is_sound(group, metrics)
   proved require height >= height_needed(group, metrics)
   proved require 0 <= x and x + arrangement.width <= Int.max_value()
   claim never panics

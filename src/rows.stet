@@ -16,8 +16,8 @@ pub fn rows_of(commands: [Command], strips: [Choice], breaks: [Int], metrics: Me
   }
 
   claim never panics
-  claim result.width <= commands.size * max_step
-  claim result.suits(commands) and is_packed_in_rows(result, commands, metrics)
+  claim result.shows(commands) and result.is_unstretched(commands)
+  claim is_packed_in_rows(result, commands, metrics)
   claim every at, slot in result.slots {
     slot.row <= breaks.size
       and strips.get(run_at(commands, at)) is some(strip)

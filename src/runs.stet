@@ -128,7 +128,7 @@ fn choice_at(size: ButtonSize, commands: [Command], metrics: Metrics) -> Choice?
   proved require 0 < commands.size <= max_items
   claim never panics
   claim (result is not none) == every command in commands { command.has(size) }
-  claim if result is some(choice) { choice.size == size and choice.suits(commands.size) }
+  claim if result is some(choice) { choice.size == size and choice.is_bounded(commands.size) }
 
   per_column = metrics.rows / metrics.rows_taken(size)
   var x = 0, width = 0
@@ -179,14 +179,17 @@ spec fn is_covered(runs: [Run], commands: [Command], at: Int) -> Bool {
 
 pub spec fn Run.is_sound(self) -> Bool {
   @command_count > 0
-    and (every choice in @choices { choice.suits(@command_count) })
+    and (every choice in @choices { choice.is_bounded(@command_count) })
     and @choices.size > 0
     and every at, choice in @choices {
       every earlier in 0..at { choice.size.rank < @choices[earlier].size.rank }
     }
 }
 
-spec fn Choice.suits(self, command_count: Int) -> Bool { 0 <= @width <= command_count * max_step }
+// It's no wider than this many commands could be, so it can't overflow.
+spec fn Choice.is_bounded(self, command_count: Int) -> Bool {
+  0 <= @width <= command_count * max_step
+}
 
 pub spec fn command_count_of(runs: [Run]) -> Int { runs.sum(run => run.command_count) }
 

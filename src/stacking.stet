@@ -67,19 +67,19 @@ fn best_plans(runs: [Run], ranges: [SizeRange], metrics: Metrics) -> List<Plan> 
     // The plans on the right are finished. A run can always stand alone, so this one will be too.
     invariant every at in start..runs.size { plans[at].holds(at, runs, ranges) }
     invariant every at in start..runs.size + 1 {
-      plans[at].cost.suits(command_count_of(runs[at..]), 2)
+      plans[at].cost.is_bounded(command_count_of(runs[at..]), 2)
     }
 
     var rows_used = 0
     for end in start + 1..runs.size + 1 {
       invariant every at in start + 1..runs.size + 1 {
-        plans[at].cost.suits(command_count_of(runs[at..]), 2)
+        plans[at].cost.is_bounded(command_count_of(runs[at..]), 2)
       }
 
       invariant rows_used == command_count_of(runs[start..end - 1])
       invariant if end > start + 1 {
         plans[start].holds(start, runs, ranges)
-          and plans[start].cost.suits(command_count_of(runs[start..]), 2)
+          and plans[start].cost.is_bounded(command_count_of(runs[start..]), 2)
       }
 
       prove command_count_of(runs[start..])
@@ -114,7 +114,7 @@ fn column_cost(runs: [Run], ranges: [SizeRange], from_right: Int) -> Cost? {
   claim never panics
   claim if runs.size == 1 { result is not none }
   claim if result is some(cost) {
-    cost.suits(command_count_of(runs), 1)
+    cost.is_bounded(command_count_of(runs), 1)
       and every at, run in runs { fits(run, cost.width, ranges[at], runs.size == 1) }
   }
 
@@ -200,6 +200,6 @@ spec fn fits(run: Run, width: Int, range: SizeRange, is_alone: Bool) -> Bool {
 
 // It's no more than this many commands could cost, so it can't overflow. A column takes at most
 // one `max_step` for each command, and a plan takes two, to allow for the gaps.
-spec fn Cost.suits(self, command_count: Int, steps_each: Int) -> Bool {
+spec fn Cost.is_bounded(self, command_count: Int, steps_each: Int) -> Bool {
   0 <= @width <= steps_each * command_count * max_step and 0 <= @sizes_lost <= 2 * command_count
 }

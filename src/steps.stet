@@ -2,7 +2,7 @@
 //
 // The runs are permitted to shrink, one size at a time and the least important first. A run
 // doesn't shrink until that saves width, which may have to wait until its neighbors may too.
-import ./blocks { Block, gives_nothing_up, is_block_of }
+import ./blocks { Block, gives_nothing_up }
 import ./columns { columns_of }
 import ./description { ButtonSize, Group, Metrics, RowCount, max_items }
 import ./rows { rows_of }
@@ -111,7 +111,8 @@ fn wrapped(group: Group, strips: [Choice], rows: RowCount, metrics: Metrics) -> 
   }
 
   claim never panics
-  claim is_block_of(result, group, metrics) and has_sizes_of(result, strips, group)
+  claim result.is_sound(group, metrics) and result.is_unstretched(group.commands)
+  claim has_sizes_of(result, strips, group)
   claim every slot in result.slots { slot.row < rows }
 
   rows_of(group.commands, strips, narrowest_breaks(strips, rows, metrics.column_gap), metrics)
@@ -159,7 +160,9 @@ spec fn Permit.is_for(self, runs: [Run]) -> Bool {
 pub spec fn are_steps_of(steps: [Step], group: Group, metrics: Metrics) -> Bool {
   steps.size > 0
     and gives_nothing_up(steps[0].block, group)
-    and (every step in steps { is_block_of(step.block, group, metrics) })
+    and (every step in steps {
+      step.block.is_sound(group, metrics) and step.block.is_unstretched(group.commands)
+    })
     and every at in 1..steps.size { steps[at].block.is_no_larger_than(steps[at - 1].block) }
 }
 

@@ -1,8 +1,7 @@
 // Widens a group's large buttons into the room that the bar has to spare.
 import ./arrangements { Arrangement, Form, Open }
 import ./blocks {
-  Block, Slot, gives_nothing_up, is_block_of, is_packed, is_packed_in_columns, precedes_in_columns,
-  width_of,
+  Block, Slot, gives_nothing_up, is_packed_in_columns, precedes_in_columns, width_of,
 }
 import ./description { Command, Group, Metrics }
 
@@ -13,12 +12,13 @@ pub fn stretch(
   edit spare: Int,
   metrics: Metrics,
 ) -> Arrangement {
-  proved require arrangement.is_sound(group, metrics) and arrangement.form.is_full(group)
+  proved require arrangement.is_sound(group, metrics) and arrangement.form.is_unstretched(group)
+  proved require arrangement.form.is_full(group)
   proved require 0 <= spare and arrangement.width + spare <= Int.max_value()
   claim never panics
   claim spare == old spare - group.share(old spare)
   claim result.width == arrangement.width_with(group.share(old spare), metrics)
-  claim result.can_be_placed(group, metrics) and result.form.is_full(group)
+  claim result.is_sound(group, metrics) and result.form.is_full(group)
   claim arrangement.form is :open(before)
     and result.form is :open(after)
     and after.has_caption == before.has_caption
@@ -33,11 +33,12 @@ pub fn stretch(
 
 // A large button has its column to itself, so all that it takes moves the later slots along.
 fn stretched(block: Block, group: Group, spare: Int, metrics: Metrics) -> Block {
-  proved require is_block_of(block, group, metrics) and gives_nothing_up(block, group)
+  proved require block.is_sound(group, metrics) and block.is_unstretched(group.commands)
+  proved require gives_nothing_up(block, group)
   proved require 0 <= spare and block.width + spare <= Int.max_value()
   claim never panics
   claim result.width == block.width + group.share(spare)
-  claim result.can_show(group.commands) and is_packed(result, group, metrics)
+  claim result.is_sound(group, metrics)
   claim is_stretch_of(result.slots, block.slots, group, spare)
 
   var slots = List<Slot>(), taken = 0
