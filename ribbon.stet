@@ -7,7 +7,8 @@ pub module
 
 import ./src/arrangements { Arrangement, Ladder }
 import ./src/description { max_stretch_of }
-import ./src/layout { are_in_a_row, has_form, height_needed, place }
+import ./src/layout { are_in_a_row }
+import ./src/placing { has_form, height_needed, place }
 import ./src/reductions {
   always_narrows, full_width_of, groups_width, reductions_of, rung_after, stays_on,
   more_groups_are_wider, one_more, reaches_the_ends,

@@ -1,8 +1,5 @@
 // What the caller draws: a rectangle for each part of the bar, and the contents of each menu.
-import ./arrangements { Arrangement, Form }
-import ./blocks { Block, Slot, is_packed, width_of }
 import ./description { ButtonSize, Command, Group, Metrics }
-import ./rows { row_spacing }
 
 // x and y are from the bar's top left corner.
 pub data Rect { x: Int, y: Int, width: Int, height: Int }
@@ -24,108 +21,6 @@ pub data Layout {
   // This is more than the available width if even the last reduction leaves the bar too wide.
   width: Int,
   height: Int,
-}
-
-pub fn place(
-  group: Group,
-  arrangement: Arrangement,
-  x: Int,
-  height: Int,
-  metrics: Metrics,
-) -> PlacedGroup {
-  proved require arrangement.is_sound(group, metrics)
-  proved require height >= height_needed(group, metrics)
-  proved require 0 <= x and x + arrangement.width <= Int.max_value()
-  claim never panics
-  claim result.bounds == Rect { x, y: 0, width: arrangement.width, height }
-  claim result.shows(group) and has_form(result, arrangement.form)
-  claim result.is_tidy(group, metrics) and result.has_no_slack(group, metrics)
-  claim if arrangement.form.is_full(group) { result.is_full(group) }
-  claim if arrangement.form is :open(open) and result.content is :buttons(buttons) {
-    every at, button in buttons { button.bounds.width == open.block.slots[at].width }
-  }
-
-  bounds = Rect { x, y: 0, width: arrangement.width, height }
-  content: Content = match arrangement.form {
-    :open(open) => {
-      left = centered(open.block.width, bounds)
-      spacing = if group.is_in_rows() { row_spacing(open.block, metrics) } else { 0 }
-      buttons = buttons_of(group.commands, open.block, left, spacing, metrics)
-      prove every count in 0..=buttons.size {
-        span_of(buttons[..count]) == width_of(open.block.slots[..count])
-      } by {
-        // Every button is the same distance from its slot.
-        spans_agree(buttons, open.block.slots, count, left, spacing, metrics)
-      }
-
-      proof if group.starting_rows is not none {
-        rows_agree(buttons, open.block.slots, buttons.size, left, spacing, metrics)
-      }
-
-      proof orders_agree(buttons, open.block, group, left, spacing, metrics)
-      prove every button in buttons { button.bounds.bottom() <= metrics.rows * metrics.row_height }
-      :buttons(buttons)
-    }
-    :folded => {
-      button = Rect { ..bounds, x: centered(group.menu_width, bounds), width: group.menu_width }
-      :menu(Menu { button, commands: group.commands.map(command => command.id) })
-    }
-  }
-
-  has_caption = arrangement.form is :open(open) and open.has_caption
-  caption = if has_caption { caption_of(group, bounds, metrics) } else { none }
-  PlacedGroup { id: group.id, bounds, caption, content }
-}
-
-// The spacing is the space above each row.
-fn buttons_of(
-  commands: [Command],
-  block: Block,
-  left: Int,
-  spacing: Int,
-  metrics: Metrics,
-) -> List<Button> {
-  proved require 0 <= spacing <= metrics.row_height
-  proved require every slot in block.slots { slot.is_within(block.width, metrics) }
-  claim result.size == block.slots.size
-  claim every at, button in result {
-    at < commands.size
-      and button.id == commands[at].id
-      and button.fills(block.slots[at], left, spacing, metrics)
-  }
-
-  var buttons = List<Button>()
-  for at, slot in block.slots {
-    prove 0 <= slot.row <= 2
-
-    // There are at most three rows, so y can't overflow.
-    prove 0 <= slot.row * (metrics.row_height + spacing) <= 4 * metrics.row_height
-
-    bounds = Rect {
-      x: left + slot.x,
-      y: spacing + slot.row * (metrics.row_height + spacing),
-      width: slot.width,
-      height: metrics.rows_taken(slot.size) * metrics.row_height,
-    }
-
-    buttons.push(Button { id: commands[at].id, size: slot.size, bounds })
-  }
-
-  buttons
-}
-
-fn caption_of(group: Group, bounds: Rect, metrics: Metrics) -> Rect? {
-  width = try group.caption_width
-  y = metrics.rows * metrics.row_height
-  Rect { x: centered(width, bounds), y, width, height: metrics.caption_height }
-}
-
-// Returns the x at which something of this width is in the middle of the bounds.
-fn centered(width: Int, bounds: Rect) -> Int { bounds.x + (bounds.width - width) / 2 }
-
-pub spec fn height_needed(group: Group, metrics: Metrics) -> Int {
-  metrics.rows * metrics.row_height
-    + if group.caption_width is none { 0 } else { metrics.caption_height }
 }
 
 // It has exactly the group's commands, in their order. Each button has one of its command's sizes,
@@ -181,7 +76,7 @@ pub spec fn PlacedGroup.is_tidy(self, group: Group, metrics: Metrics) -> Bool {
     }
 }
 
-spec fn read_in_columns(buttons: [Button]) -> Bool {
+pub spec fn read_in_columns(buttons: [Button]) -> Bool {
   every at, button in buttons {
     every earlier in 0..at { buttons[earlier].bounds.precedes(button.bounds) }
   }
@@ -189,7 +84,7 @@ spec fn read_in_columns(buttons: [Button]) -> Bool {
 
 // None is large, and each is wholly below those before it, or wholly to their right in the same
 // row.
-spec fn read_in_rows(buttons: [Button]) -> Bool {
+pub spec fn read_in_rows(buttons: [Button]) -> Bool {
   every at, button in buttons {
     button.size is not :large and every earlier in 0..at {
       before = buttons[earlier].bounds
@@ -200,7 +95,7 @@ spec fn read_in_rows(buttons: [Button]) -> Bool {
 }
 
 // Counts the buttons that aren't level with the one before them.
-spec fn row_count_of(buttons: [Button]) -> Int {
+pub spec fn row_count_of(buttons: [Button]) -> Int {
   last = buttons.last() else return 0
   rest = buttons[..buttons.size - 1]
   row_count_of(rest)
@@ -240,13 +135,13 @@ pub spec fn PlacedGroup.shown_width(self) -> Int {
 }
 
 // From the first button's left edge to the right edge that's furthest from it.
-spec fn span_of(buttons: [Button]) -> Int {
+pub spec fn span_of(buttons: [Button]) -> Int {
   last = buttons.last() else return 0
   max(span_of(buttons[..buttons.size - 1]), last.bounds.right() - buttons[0].bounds.x)
 }
 
 // Each button is right under the one before it, or heads a column that's one gap from the last.
-spec fn are_packed_in_columns(buttons: [Button], gap: Int) -> Bool {
+pub spec fn are_packed_in_columns(buttons: [Button], gap: Int) -> Bool {
   every at, button in buttons {
     (at > 0 and buttons[at - 1].bounds.is_just_above(button.bounds))
       or (button.bounds.y == 0
@@ -258,7 +153,7 @@ spec fn are_packed_in_columns(buttons: [Button], gap: Int) -> Bool {
 
 // A linked button touches the one before it, on the same row. Any other is one gap further on, or
 // starts a lower row, in line with the first.
-spec fn are_packed_in_rows(buttons: [Button], commands: [Command], gap: Int) -> Bool {
+pub spec fn are_packed_in_rows(buttons: [Button], commands: [Command], gap: Int) -> Bool {
   buttons.size == commands.size and every at in 1..buttons.size {
     (before, bounds) = (buttons[at - 1].bounds, buttons[at].bounds)
     if commands[at].linked_to_previous {
@@ -268,74 +163,6 @@ spec fn are_packed_in_rows(buttons: [Button], commands: [Command], gap: Int) -> 
         or (bounds.x == buttons[0].bounds.x and bounds.y >= before.bottom())
     }
   }
-}
-
-proof fn spans_agree(
-  buttons: [Button],
-  slots: [Slot],
-  count: Int,
-  left: Int,
-  spacing: Int,
-  metrics: Metrics,
-) {
-  require 0 <= count <= slots.size and buttons.size == slots.size
-  require every at, button in buttons { button.fills(slots[at], left, spacing, metrics) }
-  require if slots.size > 0 { slots[0].x == 0 }
-  claim span_of(buttons[..count]) == width_of(slots[..count])
-
-  if count > 0 {
-    spans_agree(buttons, slots, count - 1, left, spacing, metrics)
-  }
-}
-
-proof fn rows_agree(
-  buttons: [Button],
-  slots: [Slot],
-  count: Int,
-  left: Int,
-  spacing: Int,
-  metrics: Metrics,
-) {
-  require 0 <= count <= slots.size and buttons.size == slots.size and spacing >= 0
-  require every at, button in buttons { button.fills(slots[at], left, spacing, metrics) }
-  require if slots.size > 0 { slots[0].row == 0 }
-  require every at in 1..slots.size { 0 <= slots[at].row - slots[at - 1].row <= 1 }
-  claim row_count_of(buttons[..count]) == if count == 0 { 0 } else { slots[count - 1].row + 1 }
-
-  if count > 0 {
-    rows_agree(buttons, slots, count - 1, left, spacing, metrics)
-  }
-}
-
-proof fn orders_agree(
-  buttons: [Button],
-  block: Block,
-  group: Group,
-  left: Int,
-  spacing: Int,
-  metrics: Metrics,
-) {
-  require buttons.size == block.slots.size and buttons.size == group.commands.size
-  require is_packed(block, group, metrics)
-  require every at, button in buttons { button.fills(block.slots[at], left, spacing, metrics) }
-  require spacing >= 0 and if group.starting_rows is none { spacing == 0 }
-  require every count in 0..=buttons.size {
-    span_of(buttons[..count]) == width_of(block.slots[..count])
-  }
-
-  claim if group.starting_rows is none {
-    read_in_columns(buttons) and are_packed_in_columns(buttons, metrics.column_gap)
-  } else {
-    read_in_rows(buttons) and are_packed_in_rows(buttons, group.commands, metrics.column_gap)
-  }
-}
-
-pub spec fn has_form(placed: PlacedGroup, form: Form) -> Bool {
-  :buttons(buttons) = placed.content else return form is :folded
-  form is :open(open)
-    and open.has_caption == (placed.caption is not none)
-    and buttons.size == open.block.slots.size
-    and every at, button in buttons { button.size == open.block.slots[at].size }
 }
 
 // The groups stand side by side from x = 0, a gap apart and all of this height.
@@ -348,16 +175,8 @@ pub spec fn are_in_a_row(groups: [PlacedGroup], gap: Int, height: Int) -> Bool {
   }
 }
 
-spec fn Button.fills(self, slot: Slot, left: Int, spacing: Int, metrics: Metrics) -> Bool {
-  @size == slot.size
-    and @bounds.x == left + slot.x
-    and @bounds.y == spacing + slot.row * (metrics.row_height + spacing)
-    and @bounds.width == slot.width
-    and @bounds.height == metrics.rows_taken(slot.size) * metrics.row_height
-}
-
 pub spec fn Rect.right(self) -> Int { @x + @width }
-spec fn Rect.bottom(self) -> Int { @y + @height }
+internal spec fn Rect.bottom(self) -> Int { @y + @height }
 
 spec fn Rect.encloses(self, inner: Rect, padding: Int) -> Bool {
   @x + padding <= inner.x
