@@ -6,14 +6,14 @@
 pub module
 
 import ./src/arrangements { Arrangement, Ladder }
-import ./src/description { max_stretch_of }
+import ./src/description { max_stretch_of, room_left_for }
 import ./src/layout { are_in_a_row }
-import ./src/placing { has_form, height_needed, place }
+import ./src/placing { has_form, height_needed }
 import ./src/reductions {
-  always_narrows, full_width_of, groups_width, reductions_of, rung_after, stays_on,
+  always_narrows, full_width_of, groups_width, reductions_of, rung_after, rungs_after, stays_on,
   more_groups_are_wider, one_more, reaches_the_ends,
 }
-import ./src/stretching { stretch }
+import ./src/stretching { place_with_share }
 
 pub type Length = description.Length
 pub type PositiveLength = description.PositiveLength
@@ -104,6 +104,8 @@ pub fn Bar.layout(self, available_width: Int) -> Layout {
   spec room = max(available_width - @full_width, 0)
 
   claim never panics
+
+  // Every group is there, with all its commands, and with nothing overlapping and no width wasted.
   claim result.groups.size == @groups().size
   claim every at, placed in result.groups {
     placed.shows(@groups()[at])
@@ -111,20 +113,21 @@ pub fn Bar.layout(self, available_width: Int) -> Layout {
       and placed.has_no_slack(@groups()[at], @metrics)
   }
 
+  // The groups stand side by side, and the layout ends where the last one does.
   claim are_in_a_row(result.groups, @metrics.group_gap, result.height)
-
-  // The room beyond the full width is handed out from left to right.
-  claim every at, placed in result.groups {
-    placed.takes_its_share(@groups()[at], room - max_stretch_of(@groups(), at))
-  }
+  claim result.width == if result.groups.last() is some(last) { last.bounds.right() } else { 0 }
 
   // The rectangles really take the width that the sequence promises, and what stretching adds.
   claim 0 <= result.width - @width_after(made.size) <= min(room, @max_stretch())
-  claim result.width == if result.groups.last() is some(last) { last.bounds.right() } else { 0 }
 
   // With enough room, nothing is given up.
   claim if available_width >= @full_width {
     every at, placed in result.groups { placed.is_full(@groups()[at]) }
+  }
+
+  // The room beyond the full width is handed out from left to right.
+  claim every at, placed in result.groups {
+    placed.takes_its_share(@groups()[at], room_left_for(@groups(), at, room))
   }
 
   // Before the bar overflows, every group is as narrow as folding can make it.
@@ -132,29 +135,21 @@ pub fn Bar.layout(self, available_width: Int) -> Layout {
     every at, placed in result.groups { placed.shown_width() <= @groups()[at].menu_width }
   }
 
+  // Each group is in the arrangement that the reductions took it to, widened by its share of the
+  // room. This is what lets proved.stet compare the layouts for two widths.
   claim every at, placed in result.groups {
     @reached(made.size, at) is some(reached)
       and has_form(placed, reached.form)
       and placed.bounds.width
-        == reached.width_with(@groups()[at].share(room - max_stretch_of(@groups(), at)), @metrics)
+        == reached.width_with(@groups()[at].share(room_left_for(@groups(), at, room)), @metrics)
   }
 
-  count = @reductions_needed(available_width)
-  var rungs = List.filled(@ladders.size, 0)
-  for done, reduction in @reductions[..count] {
-    invariant rungs.size == @ladders.size
-    invariant every at, rung in rungs { rung == rung_after(made[..done], at) }
-
-    rungs[reduction.group] += 1
-  }
-
-  // The room that a reduction leaves over isn't handed out. A button that stretched into it would
-  // be wider than it is at the full width, so narrowing the bar would have made it larger.
-  var spare = if available_width > @full_width { available_width - @full_width } else { 0 }
+  rungs = rungs_after(@reductions[..@reductions_needed(available_width)], @ladders.size)
+  var spare = @spare_room(available_width)
   var groups = List<PlacedGroup>(), x = 0
   for at, ladder in @ladders {
     invariant groups.size == at and are_in_a_row(groups, @metrics.group_gap, @height)
-    invariant spare == max(room - max_stretch_of(@groups(), at), 0) and x >= 0
+    invariant spare == max(room_left_for(@groups(), at, room), 0) and x >= 0
     invariant 0
       <= x - groups_width(@ladders, at, made) - max(at - 1, 0) * @metrics.group_gap
       <= room - spare
@@ -162,19 +157,19 @@ pub fn Bar.layout(self, available_width: Int) -> Layout {
 
     proof more_groups_are_wider(@ladders, at + 1, @ladders.size, made)
     if at > 0 { x += @metrics.group_gap }
-    unstretched = ladder.arrangements[rungs[at]]
-    arrangement = if spare > 0 and ladder.group.has_a_widest() {
-      stretch(unstretched, ladder.group, edit spare, @metrics)
-    } else {
-      unstretched
-    }
-
-    groups.push(place(ladder.group, arrangement, x, @height, @metrics))
-    prove groups[at].takes_its_share(ladder.group, room - max_stretch_of(@groups(), at))
-    x += arrangement.width
+    arrangement = ladder.arrangements[rungs[at]]
+    placed = place_with_share(ladder.group, arrangement, edit spare, x, @height, @metrics)
+    x += placed.bounds.width
+    groups.push(placed)
   }
 
   Layout { groups, width: x, height: @height }
+}
+
+// The room that buttons may stretch into. What a reduction leaves over doesn't count: a button that
+// took it would be wider than at the full width, so narrowing the bar would have made it larger.
+fn Bar.spare_room(self, available_width: Int) -> Int {
+  if available_width > @full_width { available_width - @full_width } else { 0 }
 }
 
 // How many of the reductions `layout` makes. Two widths with the same count have the same layout,

@@ -64,6 +64,24 @@ pub fn reductions_of(ladders: [Ladder], full_width: Int) -> List<Reduction> {
   reductions
 }
 
+// Returns the position that each group has reached on its ladder, once these reductions are made.
+pub fn rungs_after(made: [Reduction], group_count: Size) -> List<Int> {
+  proved require every reduction in made { 0 <= reduction.group < group_count }
+  claim never panics
+  claim result.size == group_count
+  claim every at, rung in result { rung == rung_after(made, at) }
+
+  var rungs = List.filled(group_count, 0)
+  for done, reduction in made {
+    invariant rungs.size == group_count
+    invariant every at, rung in rungs { rung == rung_after(made[..done], at) }
+
+    rungs[reduction.group] += 1
+  }
+
+  rungs
+}
+
 // Lists a group's position once for each step down its ladder. Among equals, the group on the right
 // goes first.
 fn groups_in_turn(ladders: [Ladder]) -> List<Int> {

@@ -38,3 +38,9 @@ pub spec fn max_stretch_of(groups: [Group], count: Int) -> Int {
     0
   }
 }
+
+// What the groups to its left leave of the spare room for the group at this position. It's negative
+// if they could have taken more than there is.
+pub spec fn room_left_for(groups: [Group], at: Int, spare: Int) -> Int {
+  spare - max_stretch_of(groups, at)
+}

@@ -4,9 +4,42 @@ import ./blocks {
   Block, Slot, gives_nothing_up, is_packed_in_columns, precedes_in_columns, width_of,
 }
 import ./description { Command, Group, Metrics }
+import ./layout { PlacedGroup }
+import ./placing { has_form, height_needed, place }
+
+// Places a group at x, once its buttons have taken their share out of the spare room.
+pub fn place_with_share(
+  group: Group,
+  unstretched: Arrangement,
+  edit spare: Int,
+  x: Int,
+  height: Int,
+  metrics: Metrics,
+) -> PlacedGroup {
+  proved require unstretched.is_sound(group, metrics) and unstretched.form.is_unstretched(group)
+  proved require spare == 0 or (spare > 0 and unstretched.form.is_full(group))
+  proved require height >= height_needed(group, metrics)
+  proved require 0 <= x and x + unstretched.width + spare <= Int.max_value()
+  claim never panics
+  claim spare == old spare - group.share(old spare) and result.takes_its_share(group, old spare)
+  claim result.bounds.x == x and result.bounds.y == 0 and result.bounds.height == height
+  claim result.bounds.width == unstretched.width_with(group.share(old spare), metrics)
+  claim result.shows(group) and has_form(result, unstretched.form)
+  claim result.is_tidy(group, metrics) and result.has_no_slack(group, metrics)
+  claim if unstretched.form.is_full(group) { result.is_full(group) }
+
+  // `has_a_widest` is only here for speed. Stretching a group without one would just copy it.
+  arrangement = if spare > 0 and group.has_a_widest() {
+    stretch(unstretched, group, edit spare, metrics)
+  } else {
+    unstretched
+  }
+
+  place(group, arrangement, x, height, metrics)
+}
 
 // What the buttons take comes out of `spare`, even if a wider caption keeps the group from growing.
-pub fn stretch(
+fn stretch(
   arrangement: Arrangement,
   group: Group,
   edit spare: Int,
