@@ -1,9 +1,9 @@
 // Works out the useful arrangements of one group, from its widest to its narrowest. They're the
 // steps that its buttons take, the loss of its caption, and its fold.
 import ./blocks { Block, gives_nothing_up }
+import ./column_steps { column_steps }
 import ./description { Group, InvalidCommand, Metrics, max_items }
-import ./runs { runs_of, strips_of }
-import ./steps { column_steps, row_steps }
+import ./row_steps { row_steps }
 import ./turns { Turn, caption_stage, folding_stage }
 
 pub data Open { block: Block, has_caption: Bool }
@@ -32,13 +32,7 @@ fn arrangements_of(group: Group, metrics: Metrics) -> List<Arrangement> {
     result[0].form.is_full(group) and ends_narrow(result, group, metrics)
   }
 
-  runs = if group.is_in_rows() { strips_of(group) } else { runs_of(group, metrics) }
-  steps = if group.starting_rows is some(rows) {
-    row_steps(group, runs, rows, metrics)
-  } else {
-    column_steps(group, runs, metrics)
-  }
-
+  steps = if group.is_in_rows() { row_steps(group, metrics) } else { column_steps(group, metrics) }
   spec planned = steps
   var open = Open { block: steps[0].block, has_caption: group.caption_width is not none }
   var found = List<Arrangement>()
@@ -62,7 +56,7 @@ fn arrangements_of(group: Group, metrics: Metrics) -> List<Arrangement> {
   }
 
   // A group is as important as its most important command, so an empty one matters least.
-  importance = runs.map(run => run.importance).max() else Int.min_value()
+  importance = group.commands.map(command => command.importance).max() else Int.min_value()
   open.has_caption = false
   add_if_narrower(
     edit found,
