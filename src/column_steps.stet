@@ -24,7 +24,7 @@ pub fn column_steps(group: Group, metrics: Metrics) -> List<Step> fails InvalidC
   for done, permit in permits {
     invariant can_be_stacked(runs, ranges)
     invariant every at in done..permits.size {
-      permits[at].size.rank <= ranges[permits[at].run].smallest.rank
+      permits[at].choice.size.rank <= ranges[permits[at].run].smallest.rank
     }
 
     invariant are_steps_of(steps, group, metrics)
@@ -32,7 +32,7 @@ pub fn column_steps(group: Group, metrics: Metrics) -> List<Step> fails InvalidC
       ranges.get(run_at(group.commands, at)) is some(range) and range.largest.rank <= slot.size.rank
     }
 
-    ranges[permit.run].smallest = permit.size
+    ranges[permit.run].smallest = permit.choice.size
     picks = narrowest(runs, ranges, metrics)
     block = columns_of(group.commands, picks, metrics)
     if block.width >= last_width(steps) { continue }

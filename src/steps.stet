@@ -1,8 +1,8 @@
 // A group's steps are the blocks that its buttons go through, from the widest to the narrowest.
 // This has what column_steps.stet and row_steps.stet share.
 import ./blocks { Block, gives_nothing_up }
-import ./description { ButtonSize, Group, Metrics }
-import ./runs { Run }
+import ./description { Group, Metrics }
+import ./runs { Choice, Run }
 import ./turns { Turn, shrinking_stage, shrinking_turn }
 
 // The turn is when the group's buttons take this block.
@@ -11,7 +11,7 @@ pub data Step { block: Block, turn: Turn }
 pub fn last_width(steps: [Step]) -> Int { steps[steps.size - 1].block.width }
 
 // Permission for a run to take a smaller size.
-pub data Permit { run: Int, size: ButtonSize, turn: Turn }
+pub data Permit { run: Int, choice: Choice, turn: Turn }
 
 // Among equals, the run on the right goes first.
 pub fn permits_in_turn(runs: [Run]) -> List<Permit> {
@@ -20,7 +20,9 @@ pub fn permits_in_turn(runs: [Run]) -> List<Permit> {
   claim every permit in result { permit.is_for(runs) }
   claim every at, permit in result {
     every earlier in 0..at {
-      if result[earlier].run == permit.run { permit.size.rank <= result[earlier].size.rank }
+      if result[earlier].run == permit.run {
+        permit.choice.size.rank <= result[earlier].choice.size.rank
+      }
     }
   }
 
@@ -28,7 +30,7 @@ pub fn permits_in_turn(runs: [Run]) -> List<Permit> {
   for at, run in reverse runs {
     for choice in run.choices[1..] {
       turn = shrinking_turn(run.importance, choice.size)
-      permits.push(Permit { run: at, size: choice.size, turn })
+      permits.push(Permit { run: at, choice, turn })
     }
   }
 
@@ -36,14 +38,17 @@ pub fn permits_in_turn(runs: [Run]) -> List<Permit> {
   permits
 }
 
-// It names one of the runs, and a size of that run's other than the largest.
+// It names one of the runs, and a choice of that run's other than the largest.
 spec fn Permit.is_for(self, runs: [Run]) -> Bool {
   runs.get(@run) is some(run)
     and run.choices.size > 0
-    and run.has(@size)
-    and @size.rank < run.choices[0].size.rank
-    and @turn
-      == Turn { stage: shrinking_stage, importance: run.importance, removes_label: @size is :small }
+    and run.choices.has(@choice)
+    and @choice.size.rank < run.choices[0].size.rank
+    and @turn == Turn {
+      stage: shrinking_stage,
+      importance: run.importance,
+      removes_label: @choice.size is :small,
+    }
 }
 
 // The first step gives nothing up, and no step has a larger command than the one before it.
