@@ -11,6 +11,16 @@ pub proof fn narrowing_never_enlarges(bar: Bar, wide: Int, narrow: Int) {
   }
 }
 
+// This names the sizes, so that it doesn't rely on the ranks that the code compares.
+spec fn has_grown(before: Content, after: Content) -> Bool {
+  :buttons(now) = after else return false
+  :buttons(earlier) = before else return true
+  now.size != earlier.size or any at, button in now {
+    (earlier[at].size is :small and button.size is not :small)
+      or (earlier[at].size is :medium and button.size is :large)
+  }
+}
+
 pub proof fn narrowing_never_widens_the_bar(bar: Bar, wide: Int, narrow: Int) {
   require narrow <= wide
   claim bar.layout(narrow).width <= bar.layout(wide).width
@@ -48,7 +58,7 @@ proof fn narrower_groups_end_sooner(
 }
 
 // A button that keeps its size never gets wider, so stretching can't make a command larger either.
-pub proof fn narrowing_never_stretches(bar: Bar, wide: Int, narrow: Int) {
+pub proof fn narrowing_never_widens_a_same_size_button(bar: Bar, wide: Int, narrow: Int) {
   require narrow <= wide
   claim every at, group in bar.layout(narrow).groups {
     not has_widened(bar.layout(wide).groups[at].content, group.content)
@@ -69,16 +79,6 @@ pub proof fn captions_never_come_back(bar: Bar, wide: Int, narrow: Int) {
     if bar.layout(wide).groups[at].caption is none { group.caption is none }
   } by {
     bar.groups_only_shrink(bar.reductions_needed(wide), bar.reductions_needed(narrow), at)
-  }
-}
-
-// This names the sizes, so that it doesn't rely on the ranks that the code compares.
-spec fn has_grown(before: Content, after: Content) -> Bool {
-  :buttons(now) = after else return false
-  :buttons(earlier) = before else return true
-  now.size != earlier.size or any at, button in now {
-    (earlier[at].size is :small and button.size is not :small)
-      or (earlier[at].size is :medium and button.size is :large)
   }
 }
 

@@ -72,7 +72,11 @@ pub data Metrics {
   rows: RowCount = 3,
   row_height: PositiveLength = 24,
   caption_height: Length = 18,
+
+  // The space between a group's columns, and also between the strips on a row of a row group.
   column_gap: Length = 2,
+
+  // The space between one group and the next.
   group_gap: Length = 1,
 
   // The space inside a group's left edge, and again inside its right edge.

@@ -92,24 +92,24 @@ fn add_label_steps(
   }
 }
 
-fn wrapped(group: Group, strips: [Choice], rows: RowCount, metrics: Metrics) -> Block {
+fn wrapped(group: Group, chosen: [Choice], rows: RowCount, metrics: Metrics) -> Block {
   proved require group.commands.size <= max_items and group.starting_rows is not none
-  proved require rows <= metrics.rows and have_widths(strips)
+  proved require rows <= metrics.rows and have_widths(chosen)
   proved require every at in 0..group.commands.size {
-    strips.get(run_at(group.commands, at)) is some(strip) and group.can_show(strip.size, at)
+    chosen.get(run_at(group.commands, at)) is some(choice) and group.can_show(choice.size, at)
   }
 
   claim never panics
   claim result.is_sound(group, metrics) and result.is_unstretched(group.commands)
-  claim has_sizes_of(result, strips, group)
+  claim has_sizes_of(result, chosen, group)
   claim every slot in result.slots { slot.row < rows }
 
-  rows_of(group.commands, strips, narrowest_breaks(strips, rows, metrics.column_gap), metrics)
+  rows_of(group.commands, chosen, narrowest_breaks(chosen, rows, metrics.column_gap), metrics)
 }
 
-spec fn has_sizes_of(block: Block, strips: [Choice], group: Group) -> Bool {
+spec fn has_sizes_of(block: Block, chosen: [Choice], group: Group) -> Bool {
   every at, slot in block.slots {
-    strips.get(run_at(group.commands, at)) is some(strip) and slot.size == strip.size
+    chosen.get(run_at(group.commands, at)) is some(choice) and slot.size == choice.size
   }
 }
 

@@ -5,14 +5,14 @@ import ./blocks {
 import ./description { Command, Metrics, max_items, max_step }
 import ./runs { Choice, run_at }
 
-// The slots read along each row, and then from top to bottom. Each break is the position of a strip
-// that starts a new row.
-pub fn rows_of(commands: [Command], strips: [Choice], breaks: [Int], metrics: Metrics) -> Block {
+// The slots read along each row, and then from top to bottom. `chosen` has a choice for each
+// strip, and each break is the position of a strip that starts a new row.
+pub fn rows_of(commands: [Command], chosen: [Choice], breaks: [Int], metrics: Metrics) -> Block {
   proved require commands.size <= max_items and breaks.size < metrics.rows
   proved require every at, command in commands {
-    strips.get(run_at(commands, at)) is some(strip)
-      and command.has(strip.size)
-      and strip.size is not :large
+    chosen.get(run_at(commands, at)) is some(choice)
+      and command.has(choice.size)
+      and choice.size is not :large
   }
 
   claim never panics
@@ -20,8 +20,8 @@ pub fn rows_of(commands: [Command], strips: [Choice], breaks: [Int], metrics: Me
   claim is_packed_in_rows(result, commands, metrics)
   claim every at, slot in result.slots {
     slot.row <= breaks.size
-      and strips.get(run_at(commands, at)) is some(strip)
-      and slot.size == strip.size
+      and chosen.get(run_at(commands, at)) is some(choice)
+      and slot.size == choice.size
   }
 
   var slots = List<Slot>(), strips_begun = 0, x = 0, row = 0, width = 0
@@ -54,7 +54,7 @@ pub fn rows_of(commands: [Command], strips: [Choice], breaks: [Int], metrics: Me
       strips_begun += 1
     }
 
-    size = strips[strips_begun - 1].size
+    size = chosen[strips_begun - 1].size
     button_width = command.width_at(size) else panic("a strip's commands all have its size")
     slots.push(Slot { size, x, row, width: button_width })
     x += button_width

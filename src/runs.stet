@@ -22,7 +22,7 @@ pub fn runs_of(group: Group, metrics: Metrics) -> List<Run> fails InvalidCommand
   proved require group.commands.size <= max_items
   claim never panics
   claim succeeds == are_valid(group.commands)
-  claim if succeeds { divide(result, group.commands) }
+  claim if succeeds { are_runs_of(result, group.commands) }
 
   commands = group.commands
   if commands.first() is some(first) and first.linked_to_previous {
@@ -67,7 +67,10 @@ pub fn strips_of(group: Group) -> List<Run> fails InvalidCommand {
   claim succeeds == group.is_valid()
   claim if succeeds { are_strips_of(result, group) }
 
-  runs = runs_of(group, Metrics { rows: 1, column_gap: 0 })
+  // With one row each button has its own column, and with no gap those touch. So each choice comes
+  // out with the width that it has in a strip, whatever the bar's real metrics are.
+  side_by_side = Metrics { rows: 1, column_gap: 0 }
+  runs = runs_of(group, side_by_side)
   strips = runs.map(without_large)
   proof strips_cover_the_commands(strips, runs, group)
 
@@ -154,7 +157,7 @@ pub spec fn run_at(commands: [Command], at: Int) -> Int {
 }
 
 // Each command is in one of the runs, which has the sizes that all of its commands have.
-pub spec fn divide(runs: [Run], commands: [Command]) -> Bool {
+pub spec fn are_runs_of(runs: [Run], commands: [Command]) -> Bool {
   runs.size == run_at(commands, commands.size - 1) + 1
     and command_count_of(runs) == commands.size
     and (every run in runs { run.is_sound() })
@@ -207,7 +210,7 @@ proof fn covers_its_commands(run: Run, commands: [Command], start: Int, end: Int
 }
 
 proof fn each_can_take_a_size(runs: [Run], commands: [Command]) {
-  require divide(runs, commands)
+  require are_runs_of(runs, commands)
   claim every at in 0..commands.size {
     can_take(:large, commands, at)
       or can_take(:medium, commands, at)
@@ -218,7 +221,7 @@ proof fn each_can_take_a_size(runs: [Run], commands: [Command]) {
 }
 
 proof fn strips_cover_the_commands(strips: [Run], runs: [Run], group: Group) {
-  require group.starting_rows is not none and divide(runs, group.commands)
+  require group.starting_rows is not none and are_runs_of(runs, group.commands)
   require strips.size == runs.size and every at, strip in strips {
     every size: ButtonSize {
       strip.has(size) == (size is not :large and runs[at].has(size))
