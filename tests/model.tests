@@ -153,16 +153,21 @@ fn Model.remove_caption_if_wider(edit self, group: Int) {
   }
 }
 
+// The buttons are about to narrow. A wider caption goes in a step of its own, and one that's
+// exactly as wide goes in theirs.
+fn Model.remove_caption_if_in_the_way(edit self, group: Int) {
+  @remove_caption_if_wider(group)
+  edit state = @groups[group]
+  if state.caption == state.block_width(@metrics) { state.caption = none }
+}
+
 fn Model.shrink_if_narrower(edit self, group: Int) {
   best = best_stacking(@groups[group].sets, @metrics)
-  width = @groups[group].stacking.width(@metrics)
-  if best.width(@metrics) >= width { return }
-  @remove_caption_if_wider(group)
-
-  edit state = @groups[group]
-  if state.caption == width { state.caption = none }
+  if best.width(@metrics) >= @groups[group].block_width(@metrics) { return }
+  @remove_caption_if_in_the_way(group)
 
   // Nothing may grow back.
+  edit state = @groups[group]
   cells = best.columns.flat_map(column => column)
   var first = 0
   for edit set in state.sets {
@@ -175,13 +180,9 @@ fn Model.shrink_if_narrower(edit self, group: Int) {
 }
 
 fn Model.wrap_if_narrower(edit self, group: Int, best: Wrapping, change: Str) {
-  width = @groups[group].wrapping.width(@metrics)
-  if best.width(@metrics) >= width { return }
-  @remove_caption_if_wider(group)
-
-  edit state = @groups[group]
-  if state.caption == width { state.caption = none }
-  state.wrapping = best
+  if best.width(@metrics) >= @groups[group].block_width(@metrics) { return }
+  @remove_caption_if_in_the_way(group)
+  @groups[group].wrapping = best
   @record(change, group)
 }
 
