@@ -1,9 +1,10 @@
-// Makes valid groups from generated values. Their numbers are small, so that ties are common, and
-// any size of a command may be its widest.
-import ./description { ButtonSize, Command, Group, RowCount }
+// Makes valid groups and bars from generated values. Their numbers are small, so that ties are
+// common, and any size of a command may be its widest.
+import ./description { ButtonSize, Command, Group, Metrics, RowCount }
 
 pub type SmallWidth = Int where 1 <= it <= 30
 pub type Importance = Int where -1 <= it <= 2
+pub type Gap = Int where 0 <= it <= 4
 
 pub data CommandSample {
   large: SmallWidth,
@@ -20,6 +21,31 @@ pub data GroupSample {
   menu_width: SmallWidth,
   caption_width: SmallWidth?,
 } where commands.size <= 12
+
+pub data BarSample {
+  groups: List<GroupSample>,
+  starting_rows: [RowCount?; 4],
+  rows: RowCount,
+  column_gap: Gap,
+  group_gap: Gap,
+  group_padding: Gap,
+} where groups.size <= 4
+
+pub fn metrics_of(sample: BarSample) -> Metrics {
+  BarSample { rows, column_gap, group_gap, group_padding, .. } = sample
+  Metrics { rows, column_gap, group_gap, group_padding }
+}
+
+// Without row groups, the same groups are all in columns.
+pub fn groups_of(sample: BarSample, has_row_groups: Bool) -> List<Group> {
+  List.filled_by(sample.groups.size, at => {
+    group_of(
+      sample.groups[at],
+      "{at}",
+      if has_row_groups { sample.starting_rows[at] } else { none },
+    )
+  })
+}
 
 pub fn without_stretching(group: Group) -> Group {
   Group { ..group, commands: group.commands.map(command => Command { ..command, widest: none }) }

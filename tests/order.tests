@@ -1,14 +1,12 @@
 // Checks what gives way first, and that each stacking on the way is the narrowest.
 import random
 import ribbon { Bar, ButtonSize, Command, Group, Layout, Metrics, PlacedGroup, Reduction, RowCount }
-import ../src/samples { group_of, CommandSample, GroupSample }
+import ../src/samples { BarSample, CommandSample, GroupSample, group_of, groups_of, metrics_of }
 import ./model { Frame, Picture, best_stacking, due, frames_of, height_order, linked_sets }
 import ./ties
 
 // The model takes exponential time in a group's size.
-type SmallGroup = GroupSample where it.commands.size <= 6
-type Gap = Int where 0 <= it <= 3
-data SmallBar { groups: List<SmallGroup>, rows: RowCount, column_gap: Gap } where groups.size <= 3
+type SmallBar = BarSample where it.groups.all(group => group.commands.size <= 6)
 
 fn picture_of(placed: PlacedGroup, group: Group) -> Picture {
   var columns = List<List<ButtonSize>>(), in_rows = List<(ButtonSize, Int, Int)>()
@@ -50,19 +48,11 @@ fn expect_as_modeled(groups: [Group], metrics: Metrics) {
 }
 
 test "every step is the one that the model takes" (sample: SmallBar) {
-  groups = sample.groups.map(group => group_of(group, "group"))
-  expect_as_modeled(groups, Metrics { rows: sample.rows, column_gap: sample.column_gap })
+  expect_as_modeled(groups_of(sample, has_row_groups: false), metrics_of(sample))
 }
 
-test "every step of a bar with row groups is the one that the model takes" (
-  sample: SmallBar,
-  starting_rows: [RowCount?; 3],
-) {
-  groups = List.filled_by(
-    sample.groups.size,
-    at => group_of(sample.groups[at], "group", starting_rows[at]),
-  )
-  expect_as_modeled(groups, Metrics { rows: sample.rows, column_gap: sample.column_gap })
+test "every step of a bar with row groups is the one that the model takes" (sample: SmallBar) {
+  expect_as_modeled(groups_of(sample, has_row_groups: true), metrics_of(sample))
 }
 
 // Generated samples are mostly short, so these are full. Their widths are ordered as real buttons'

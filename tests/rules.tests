@@ -1,33 +1,16 @@
 // Checks the rules on generated bars, from nothing but the description and the rectangles.
-import ribbon { Bar, Button, Group, Layout, Metrics, PlacedGroup, Rect, RowCount }
-import ../src/samples { GroupSample, group_of, without_stretching }
-
-type Space = Int where 0 <= it <= 3
-
-data BarSample {
-  groups: List<GroupSample>,
-  starting_rows: [RowCount?; 4],
-  rows: RowCount,
-  column_gap: Space,
-  group_gap: Space,
-  group_padding: Space,
-} where groups.size <= 4
+import ribbon { Bar, Button, Group, Layout, Metrics, PlacedGroup, Rect }
+import ../src/samples { BarSample, groups_of, metrics_of, without_stretching }
 
 // Has the layouts at each reduction's width and on both sides of it, and at some with room to
 // spare, from the widest down.
 data Sweep { groups: List<Group>, metrics: Metrics, bar: Bar, layouts: List<(Int, Layout)> }
 
 fn sweep_of(sample: BarSample, may_stretch: Bool = true) -> Sweep {
-  BarSample { rows, column_gap, group_gap, group_padding, .. } = sample
-  metrics = Metrics { rows, column_gap, group_gap, group_padding }
-
   // Each sample is tried all in columns, and then with its row groups.
-  starting_rows: [RowCount?; 4] = if each(false, true) { sample.starting_rows } else { [none; 4] }
-  groups = List.filled_by(sample.groups.size, at => {
-    group = group_of(sample.groups[at], "{at}", starting_rows[at])
-    if may_stretch { group } else { without_stretching(group) }
-  })
-
+  given = groups_of(sample, has_row_groups: each(false, true))
+  groups = if may_stretch { given } else { given.map(without_stretching) }
+  metrics = metrics_of(sample)
   bar = Bar.new(groups, metrics)
   widths = ([bar.full_width] + bar.reductions.map(reduction => reduction.width)).flat_map(width => [
     width - 1,

@@ -1,6 +1,6 @@
 // Worked examples of stretching, and a comparison with the model.
-import ribbon { Bar, Command, Group, Length, Metrics, PositiveLength, Rect, RowCount }
-import ../src/samples { GroupSample, group_of }
+import ribbon { Bar, Command, Group, Length, PositiveLength, Rect }
+import ../src/samples { BarSample, GroupSample, groups_of, metrics_of }
 import ./helpers { buttons_at, in_columns }
 import ./model { with_room_handed_out }
 
@@ -102,20 +102,14 @@ test "the largest widest widths don't overflow" {
   expect bar.layout(Int.max_value()).width == 4 * most + 14
 }
 
+// It takes several groups to show how the room is passed along, and a sample often has few.
 test "a stretched bar looks like one that was given the model's widths" (
-  samples: [(GroupSample, RowCount?); 3],
-  rows: RowCount,
+  sample: BarSample,
+  three: [GroupSample; 3],
 ) {
-  has_row_groups = each(false, true)
-  groups = samples.map(
-    ((sample, starting_rows)) => group_of(
-      sample,
-      "group",
-      if has_row_groups { starting_rows } else { none },
-    )
-  )
-
-  metrics = Metrics { rows }
+  groups =
+    groups_of(BarSample { ..sample, groups: copy three[..] }, has_row_groups: each(false, true))
+  metrics = metrics_of(sample)
   bar = Bar.new(groups, metrics)
   for spare in [0, 1, 2, 5, 10, 20, 40, 80, 2000] {
     widened = Bar.new(with_room_handed_out(groups, spare), metrics)
