@@ -56,7 +56,7 @@ fn arrangements_of(group: Group, metrics: Metrics) -> List<Arrangement> {
   }
 
   // A group is as important as its most important command, so an empty one matters least.
-  importance = group.commands.map(command => command.importance).max() else Int.min_value()
+  importance = group.commands.max_by(command => command.importance)?.importance else Int.min_value()
   open.has_caption = false
   add_if_narrower(
     edit found,
