@@ -21,6 +21,8 @@ pub fn columns_of(commands: [Command], picks: [Pick], metrics: Metrics) -> Block
   var slots = List<Slot>(), runs_begun = 0, x = 0, row = 0, width = 0
   for done, command in commands {
     invariant slots.size == done and runs_begun == run_at(commands, done - 1) + 1
+
+    // Each command adds at most one `max_step`, so the width can't overflow.
     invariant 0 <= x <= width <= done * max_step and 0 <= row <= metrics.rows
     invariant if done > 0 {
       runs_begun > 0

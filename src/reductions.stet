@@ -73,7 +73,6 @@ pub fn rungs_after(made: [Reduction], group_count: Size) -> List<Int> {
 
   var rungs = List.filled(group_count, 0)
   for done, reduction in made {
-    invariant rungs.size == group_count
     invariant every at, rung in rungs { rung == rung_after(made[..done], at) }
 
     rungs[reduction.group] += 1

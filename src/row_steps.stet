@@ -72,10 +72,13 @@ fn add_label_steps(
   // `least` has each strip at its narrowest, given the labels that are due so far.
   var least = copy shown, due = List<Int>()
   for permit in permits_in_turn(strips) {
+    // The steps so far are in order, and the last of them has the strips as they're shown.
     invariant are_steps_of(steps, group, metrics)
     invariant has_sizes_of(steps[steps.size - 1].block, shown, group)
     invariant are_chosen_from(shown, strips) and are_chosen_from(least, strips)
     invariant every at, choice in least { choice.size.rank <= shown[at].size.rank }
+
+    // `keep_labels` looks these positions up.
     invariant every at in due { 0 <= at < strips.size }
 
     // No strip is large, so the only smaller size is the one without labels.

@@ -27,6 +27,8 @@ pub fn rows_of(commands: [Command], chosen: [Choice], breaks: [Int], metrics: Me
   var slots = List<Slot>(), strips_begun = 0, x = 0, row = 0, width = 0
   for done, command in commands {
     invariant slots.size == done and strips_begun == run_at(commands, done - 1) + 1
+
+    // Each command adds at most one `max_step`, so the width can't overflow.
     invariant 0 <= x <= width <= done * max_step and 0 <= row <= breaks.size
 
     // There's no slack among the slots so far, or beside them.
