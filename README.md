@@ -1,7 +1,11 @@
 # ribbon
-A Stet package that fits a tall toolbar to its width. It restacks each group's buttons into columns
-of up to three, or wraps them in rows, removes labels and captions, and finally folds whole groups
-into menus. You measure and draw, and it says where everything goes.
+This Stet package fits a tall toolbar, like a word processor's ribbon, to the width of its window. You
+describe your commands and their groups. For any width, it tells you where each button goes and what each
+menu holds. You do the measuring and the drawing, so it works with any kind of screen.
+
+As the bar narrows, the package restacks each group's buttons into columns of up to three, or wraps them
+in rows. It also removes labels and captions, and finally folds whole groups into menus. Here is one
+toolbar at two widths:
 
 ```text
 | [Pa]  [Cu] Cut  | [Fa] Face[Si] Size      | [Ta]   [Pi]   [Ch]  [Sh]  | [Fi]  [Re]    [Se]  |
@@ -14,11 +18,12 @@ into menus. You measure and draw, and it says where everything goes.
 | Paste      | [Co] Color         | Table [Sh] Shape   |  [Se]   |
 | Clipboard  |        Font        |       Insert       | Editing |
 ```
-Font is a row group, and the others are in columns. demo/main.stet drew those. Build and run it, for
-any widths, with `stet run demo/main.stet -- 100 64 32`.
+Font's buttons run in rows, and the other groups are in columns. demo/main.stet drew these. To see other
+widths, run `stet run demo/main.stet -- 100 64 32`.
 
-## Using it
-Add it to your program with `stet add PATH_TO_THIS_FOLDER local/ribbon`.
+## Laying out a bar
+Add the package to your program with `stet add PATH_TO_THIS_FOLDER local/ribbon`. This program describes
+one group of three commands, and lays it out at three widths:
 ```stet
 import local/ribbon { Bar, Command, Group }
 
@@ -48,22 +53,54 @@ fn main() {
   }
 }
 ```
+It prints:
+```text
+120: caption at Rect { x: 29, y: 72, width: 60, height: 18 }
+120: large paste at Rect { x: 4, y: 0, width: 44, height: 72 }
+120: medium cut at Rect { x: 50, y: 0, width: 56, height: 24 }
+120: medium copy at Rect { x: 50, y: 24, width: 64, height: 24 }
+80: caption at Rect { x: 9, y: 72, width: 60, height: 18 }
+80: large paste at Rect { x: 4, y: 0, width: 44, height: 72 }
+80: small cut at Rect { x: 50, y: 0, width: 24, height: 24 }
+80: small copy at Rect { x: 50, y: 24, width: 24, height: 24 }
+60: menu of ["paste", "cut", "copy"] at Rect { x: 4, y: 0, width: 50, height: 90 }
+```
+In 120 everything fits. In 80, Cut and Copy lose their labels, and in 60 the group folds into a menu.
 
-Your program's first `stet release` proves the package's claims that it relies on, which takes about 15 s.
-Your own claims can build on them, including `claim never panics`. But a module that says `must not panic`
-can't call `Bar.new` or `layout`.
+## Describing a bar
+Lengths are whole numbers in any one unit, such as pixels or terminal cells.
 
-A **Command** has a width for each size that it can take. `large` is as tall as all the rows,
-`medium` is one row with a label, and `small` is one row with just an icon. Lengths are whole numbers
-in any unit. **Metrics** sets the number of rows (1 to 3), their height, and the gaps and padding.
+A **Command** has a width for each size that it can take. A `large` button is as tall as all the rows, a
+`medium` one takes one row and has a label, and a `small` one takes one row and has just an icon. A command
+with a higher `importance` shrinks later.
 
-| Call | What it gives |
+Set `linked_to_previous` to keep a command together with the one before it in its group. Linked commands
+always have the same size, so they use only the sizes that they all have. They share a column if one can
+hold them.
+
+A **Group** lists its commands in order. It has the width of the button that opens its menu once it's
+folded, and it may have the width of a caption, which goes under its buttons.
+
+**Metrics** sets the number of rows, from 1 to 3, the heights of a row and a caption, and the gaps and
+padding. Each of those has a default.
+
+## The calls
+A **reduction** is one step that makes the bar narrower. A bar has a single sequence of them, and a layout
+makes as few as it needs to fit.
+
+| Call | What it does |
 |-|-|
-| `Bar.new(groups, metrics = Metrics {})` | A bar with all its reductions worked out. It fails with `InvalidCommand` if a command has no size, linked commands have none in common, a group's first command is linked, or a row group has a strip that can only be large. |
-| `bar.layout(width)` | The bounds, caption, and buttons or menu of each group. |
-| `bar.full_width`, `bar.min_width()`, `bar.height` | The bar's extent, without stretching. Given less than `min_width()`, a layout is still that wide, and you have to scroll or clip it. |
-| `bar.reductions` | The sequence: for each step, the group's position, the kind of change (`shrink`, `rewrap`, `remove_caption` or `fold`) and the bar's new width. |
-| `bar.reductions_needed(width)` | How many steps a width takes. If that hasn't changed, nor has the layout, except that buttons may stretch above `full_width`. |
+| `Bar.new(groups, metrics = Metrics {})` | It makes a bar, and works out all its reductions. |
+| `bar.layout(width)` | It returns each group's bounds, its caption, and its buttons or its menu. |
+| `bar.full_width`, `bar.min_width()`, `bar.height` | These give the bar's extent, without stretching. Given less than `min_width()`, a layout is still that wide, and you have to scroll or clip it. |
+| `bar.reductions` | This lists the steps. Each has the group's position, the kind of change (`shrink`, `rewrap`, `remove_caption` or `fold`) and the bar's new width. |
+| `bar.reductions_needed(width)` | It says how many steps a width takes. If that hasn't changed, nor has the layout, except that buttons may stretch above `full_width`. |
+
+`Bar.new` fails with an `InvalidCommand`, which names a group and a command, for one of four reasons:
+- `no_size` means that the command has no size.
+- `no_shared_size` means that linked commands have no size in common.
+- `nothing_to_link` means that a group's first command is linked.
+- `only_large` means that a command in a row group can only be large.
 
 ## Stretching
 Give a command `widest`, and its large button may stretch that far, as a gallery would want to.
@@ -83,7 +120,8 @@ grow as the window narrowed.
 
 ## Row groups
 Give a group `starting_rows`, from 1 to 3, and its buttons run in rows. It starts with at most that
-many, and takes more as the bar narrows, up to the bar's number. A bar can mix both kinds of group.
+many, and takes more as the bar narrows, but never has more than the bar's number. A bar can mix both kinds
+of group.
 ```stet
 font = Group {
   id: "font",
@@ -113,16 +151,25 @@ small. One whose only shared size is large is refused as `only_large`, naming it
 3. When nothing else is left, groups fold, the least important first. A group that's already as
    narrow as its menu button stays open.
 
-Linked commands use only the sizes that they all have, and in columns they share one if it can hold them.
-A group, or a set of linked commands, is as important as its most important command. Since no step is
-ever undone, a group may fold, or the bar overflow, at a width where other sizes would have fit.
+A group, or a set of linked commands, is as important as its most important command. Only the order of the
+importances matters, and not how far apart they are. Since no step is ever undone, a group may fold, or the
+bar overflow, at a width where other sizes would have fit.
 
+## Speed
 For 10 groups of 10 commands, `Bar.new` takes about 0.5 ms, and `layout` 5 µs. The time and memory
 of `Bar.new` grow with the square of a group's size: one group of 1,000 commands takes about 0.5 s
 and 30 MB. On contrived widths, the time can grow with the cube. Row groups grow in the same way, and
 one of 1,000 commands takes about 0.2 s and 20 MB.
 
+## Releasing your program
+Your program's first `stet release` proves the package's claims that it relies on, which takes about 15 s.
+Your own claims can build on them, including `claim never panics`. But a module that says `must not panic`
+can't call `Bar.new` or `layout`.
+
 ## What's proved
+The claims behind this section are on the calls in ribbon.stet, and those that compare two widths are in
+proved.stet. src/promises.stet defines what they say of a layout.
+
 `Bar.new` refuses every description that has one of the four faults above, and accepts every other. It
 always ends, and neither it nor `layout` panics, within these limits:
 - A bar has at most a billion groups and commands in all. `Bar.new` checks that on every call, and panics
@@ -134,7 +181,7 @@ always ends, and neither it nor `layout` panics, within these limits:
 
 The rest holds for every bar, at every width.
 
-Commands and buttons:
+These things are true of every layout:
 - Every command appears exactly once, as a button or in its group's menu, in its original order.
 - Linked commands always have the same size.
 - A button has one of its command's sizes, at the width that you gave, except that a large one may
@@ -144,14 +191,14 @@ Commands and buttons:
 - A group is exactly as wide as its padding and what it shows: its menu button, or the wider of its
   buttons and its caption. A layout's width is where its last group ends.
 
-With room to spare, from `full_width` up:
+These are true when there's room to spare, from `full_width` up:
 - No group is folded, and every caption is shown.
 - Each command is at its largest size, and linked commands are at the largest that they all have. A row
   group goes no larger than medium, and has no more rows than `starting_rows`.
 - The room beyond `full_width` goes to the large buttons from left to right. Each takes all that it can, up
   to its `widest`. Below `full_width`, nothing stretches.
 
-As the bar narrows:
+These are true as the bar narrows:
 - No command gets a larger size or comes out of a menu, and no caption comes back.
 - The bar never gets wider, and nor does a button that keeps its size. One that goes down a size can get
   wider, as when its medium width is more than its large one.
@@ -161,11 +208,11 @@ As the bar narrows:
   and stops as soon as it fits.
 - At `min_width()` and below, no group is wider than its menu button and padding.
 
-In columns:
+These are true of a group in columns:
 - Each button is right under the one before it, or at the top of a column that's one gap further on.
 - A large button has its column to itself, and no column has more buttons than there are rows.
 
-In an open row group:
+These are true of a row group that isn't folded:
 - A strip is never split: its buttons touch, on one row. Each strip is one gap after the one before it,
   or starts a lower row, in line with the first.
 - Reading the rows from left to right and top to bottom gives the commands in their original order.
@@ -175,23 +222,24 @@ The proofs don't say that the reductions are well chosen. They would allow a bar
 rewrapped its buttons, kept every label, and only folded its groups. That choice is only tested.
 
 ## What's only tested
-- The order in which things give way, and that each stacking on the way is the narrowest for the sizes
-  that it may use. Every step of generated bars is compared with a model that tries every stacking
-  (tests/model.tests), for up to three groups of six commands. In columns, other tests look for anything
+- Things give way in the order above, and each stacking on the way is the narrowest for the sizes that it
+  may use. Every step of generated bars is compared with a model that tries every stacking
+  (tests/model.tests), for up to four groups of six commands. In columns, other tests look for anything
   that was given up while a lesser loss would have done.
-- Which commands give way in a tie, and that only the order of the importances matters. These are
+- Ties are settled as this page and NOTES.md say, and only the order of the importances matters. Both are
   tried on groups that are made to tie (tests/ties.tests).
-- Where a row group's rows break, how many it starts with and how they share the height, when it
-  rewraps, and which labels go. The model tries every break and every choice of labels
-  (tests/row_model.tests), for up to seven strips, and tests/rows.tests has worked examples.
-- That `widest` changes neither `full_width` nor the reductions, so that adding it never makes anything
-  give way sooner. Generated bars are compared with the same bars without it (tests/rules.tests).
-  Stretched ones are also compared with bars that were given those widths to begin with, and
-  tests/stretching.tests has worked examples.
-- That in columns, linked commands share a column if one can hold them.
-- That a reduction's `change` is the right kind, and that a refusal names a command that's at fault.
-- That buttons and captions are centered, and the exact heights of the bar, a caption and a menu button.
-- That a separate program that adds the package checks without a warning, can be released, and then gives
-  the same answers as `stet run`. test/release.sh tries this page's examples and the demo, and
-  test/every_call.sh tries a program that makes every call and has claims of its own. A proof can pass here
-  and fail there, so run `stet test --scripts` after you change or prune one.
+- A row group starts with the right rows, breaks them where it's narrowest and shares the height among them.
+  It rewraps at the right time, and loses the right labels. The model tries every break and every choice
+  of labels (tests/row_model.tests), for up to seven strips, and tests/rows.tests has worked examples.
+- `widest` changes neither `full_width` nor the reductions, so adding it never makes anything give way
+  sooner. Generated bars are compared with the same bars without it (tests/rules.tests). Stretched ones are
+  also compared with bars that were given those widths to begin with, and tests/stretching.tests has worked
+  examples.
+- In columns, linked commands share a column if one can hold them.
+- A reduction's `change` is the right kind, and a refusal names a command that's at fault.
+- Buttons and captions are centered, and the bar, a caption and a menu button have exactly their heights.
+- A separate program that adds the package checks without a warning, can be released, and then gives the
+  same answers as `stet run`. test/release.sh checks that the demo and the first example print what this
+  page shows, and tries a row group, stretching and a refusal. test/every_call.sh tries a program that makes
+  every call and has claims of its own. A proof can pass here and fail there, so run `stet test --scripts`
+  after you change or prune one.

@@ -17,16 +17,8 @@ new_program first_example <<END
 $(readme_block stet 1)
 END
 release
-expect_output <<'END'
-120: caption at Rect { x: 29, y: 72, width: 60, height: 18 }
-120: large paste at Rect { x: 4, y: 0, width: 44, height: 72 }
-120: medium cut at Rect { x: 50, y: 0, width: 56, height: 24 }
-120: medium copy at Rect { x: 50, y: 24, width: 64, height: 24 }
-80: caption at Rect { x: 9, y: 72, width: 60, height: 18 }
-80: large paste at Rect { x: 4, y: 0, width: 44, height: 72 }
-80: small cut at Rect { x: 50, y: 0, width: 24, height: 24 }
-80: small copy at Rect { x: 50, y: 24, width: 24, height: 24 }
-60: menu of ["paste", "cut", "copy"] at Rect { x: 4, y: 0, width: 50, height: 90 }
+expect_output <<END
+$(readme_block text 2)
 END
 
 new_program row_group <<END
