@@ -41,10 +41,9 @@ These are for groups in columns and row groups alike, unless they name one kind.
   then `no_size`, then `no_shared_size`, and `only_large` last.
 
 ### Groups in columns
-- Of stackings that are equally narrow, the one that loses the fewest sizes wins, so one important command
-  shrinks in place of two lesser ones, if it's due. Next a tie spares the loss that would come last: the
-  most important command's, and among equals a label. Then it keeps the leftmost buttons large, and last
-  it fills the columns on the left.
+- Of stackings that are equally narrow and lose as many sizes, the one wins that spares the loss that would
+  come last: the most important command's, and among equals a label. Next a tie keeps the leftmost buttons
+  large, and last it fills the columns on the left.
 - Linked commands that need more than one column fill theirs from the top, and share none of them. So four
   that are 20, 20, 90 and 90 wide take 180 as three and one, though two and two would take 110.
 - What a button takes by stretching comes out of the spare room even where a wider caption keeps its group

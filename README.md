@@ -145,8 +145,9 @@ small. One whose only shared size is large is refused as `only_large`, naming it
 1. Commands shrink, from the least important to the most. Among equals, large buttons are restacked
    before labels are removed. A change that would save nothing waits until it would. If there are
    two ways to make the same saving in columns, the one that loses fewer sizes wins, and then this order
-   decides. A row group takes more rows, one at a time, before any of its labels go. Each such rewrap
-   has the turn of restacking a large button that's as important as the group's least important strip.
+   decides. So once its turn has come, one important command shrinks in place of two lesser ones. A row
+   group takes more rows, one at a time, before any of its labels go. Each such rewrap has the turn of
+   restacking a large button that's as important as the group's least important strip.
 2. A group loses its caption when that's what keeps it wide.
 3. When nothing else is left, groups fold, the least important first. A group that's already as
    narrow as its menu button stays open.
