@@ -147,6 +147,7 @@ pub fn Bar.layout(self, available_width: Int) -> Layout {
   rungs = rungs_after(@reductions[..@reductions_needed(available_width)], @ladders.size)
   var spare = @spare_room(available_width)
   var groups = List<PlacedGroup>(), x = 0
+  groups.reserve(@ladders.size)
   for at, ladder in @ladders {
     invariant groups.size == at and are_in_a_row(groups, @metrics.group_gap, @height)
     invariant spare == max(room_left_for(@groups(), at, room), 0) and x >= 0

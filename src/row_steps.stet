@@ -39,7 +39,7 @@ fn wrapping_steps(group: Group, strips: [Run], largest: [Choice], metrics: Metri
   var steps: List<Step> = [Step { block: opening, turn: Turn { stage: opening_stage } }]
 
   // A rewrap has the turn of restacking a large button, which is before any of these labels go.
-  least_importance = strips.map(strip => strip.importance).min() else return steps
+  least_importance = strips.min_by(strip => strip.importance)?.importance else return steps
   for rows in first_rows + 1..metrics.rows + 1 {
     invariant are_steps_of(steps, group, metrics)
     invariant has_sizes_of(steps[steps.size - 1].block, largest, group)

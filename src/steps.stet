@@ -27,6 +27,7 @@ pub fn permits_in_turn(runs: [Run]) -> List<Permit> {
   }
 
   var permits = List<Permit>()
+  permits.reserve(runs.size)
   for at, run in reverse runs {
     for choice in run.choices[1..] {
       turn = shrinking_turn(run.importance, choice.size)
